@@ -1,0 +1,42 @@
+// Small towns that were worked out by hand, for the other tests to share.
+import ./grid { Junction, Lot }
+import ./town { Dials, Town, Wire }
+
+pub fn at(name: Str) -> Junction {
+  Junction { column: Int(name[0]) - 65, row: Int(name[1]) - 49 }
+}
+
+// Reads rows of clock numbers, such as "12 4 / 11 7".
+pub fn dials_of(picture: Str) -> Dials {
+  var dials = Dials()
+  for row, line in picture.split('/').list() {
+    for column, word in line.words().list() {
+      if word.to_int() is some(numeral) { dials[Junction { column, row }] = numeral % 12 }
+    }
+  }
+
+  dials
+}
+
+// A town of square blocks, whose known generator is A1.
+pub fn town_of(columns: Int, rows: Int, picture: Str) -> Town? {
+  lots = List.filled_by((columns - 1) * (rows - 1), i => {
+    Lot { top_left: Junction { column: i % (columns - 1), row: i / (columns - 1) } }
+  })
+
+  Town.survey(columns, rows, lots, dials_of(picture), at("A1"))
+}
+
+pub const pair_answer = "12 4 5 / 10 7 3"
+
+//   12 ─4─  4 ─1─ 5
+//    2  +1  3  0  2
+//   10 ─3─  7 ─4─ 3
+pub fn pair_of_blocks() -> Town {
+  town_of(3, 2, pair_answer) else panic("it has no gap of six")
+}
+
+pub fn wire_between(town: Town, from: Str, to: Str) -> Wire {
+  town.wires_into(at(to)).first_where(wire => wire.from == at(from))
+    else panic("there's no such wire")
+}
