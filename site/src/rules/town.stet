@@ -107,6 +107,8 @@ pub fn Town.has(self, junction: Junction) -> Bool {
   0 <= junction.column < @columns and 0 <= junction.row < @rows
 }
 
+pub fn Town.has_wire(self, wire: Wire) -> Bool { @wires.has(wire) or @wires.has(wire.reversed()) }
+
 pub fn Town.junctions(self) -> List<Junction> {
   List.filled_by(@columns * @rows, i => Junction { column: i % @columns, row: i / @columns })
 }

@@ -1,0 +1,123 @@
+// The steps of reasoning that a hint may use. None of them guesses, or looks at an answer.
+import ./marks { Marks }
+import ./phase { Position, Step, advance, distance }
+import ./town { Block, Dials, Town, Wire, total_steps }
+
+// What the opposite choice of leader would conflict with.
+pub type Conflict =
+  | own_dials  // The dials at the wire's two ends.
+  | next_dial(Wire)  // The dial at the start of another wire into the same generator.
+  | around(block: Block, side: Size)  // A loop, of which the wire is this side.
+
+pub type Deduction =
+  // The walk along the wire takes this step, and not the opposite one.
+  | lead(wire: Wire, step: Step, conflict: Conflict)
+  // Counting along an arrow from a dial that's set puts the wire's far end at this position.
+  | count(wire: Wire, position: Position)
+
+pub fn Deduction.wire(self) -> Wire {
+  match self {
+    :lead(wire, _, _) | :count(wire, _) => wire
+  }
+}
+
+// The rule for hints: which generator leads is settled only when the opposite choice conflicts with
+// a loop or a dial.
+pub fn Deduction.follows_from(self, town: Town, marks: Marks) -> Bool {
+  match self {
+    :lead(wire, step, conflict) => step.abs() == wire.gap
+      and conflict.rules_out(wire, -step, town, marks)
+      and town.has_wire(wire)
+    :count(wire, position) => counted_position(wire, marks) == position and town.has_wire(wire)
+  }
+}
+
+fn Conflict.rules_out(self, wire: Wire, step: Step, town: Town, marks: Marks) -> Bool {
+  match self {
+    :own_dials => landing(wire, step, marks) is some(landed)
+      and marks.dials.get(wire.to) is some(shown)
+      and landed != shown
+    :next_dial(other) => other.to == wire.to
+      and landing(wire, step, marks) is some(landed)
+      and marks.dials.get(other.from) is some(shown)
+      and distance(shown, landed) != other.gap
+      and town.has_wire(other)
+    :around(block, side) => block.wires.get(side) == wire
+      and is_shown_loop(block, marks)
+      and not totals_with(block, side, step, marks).any(total => block.allows(total))
+      and town.blocks.has(block)
+  }
+}
+
+// A block that has no number still shows something once one of its dials is set, since the walk
+// round it has to come back to that dial.
+fn is_shown_loop(block: Block, marks: Marks) -> Bool {
+  block.turns is not none or block.wires.any(wire => marks.dials.has(wire.from))
+}
+
+// Where this step would put the far end of a wire whose near end is set.
+pub fn landing(wire: Wire, step: Step, marks: Marks) -> Position? {
+  advance(try marks.dials.get(wire.from), step)
+}
+
+pub fn counted_position(wire: Wire, marks: Marks) -> Position? {
+  landing(wire, try marks.arrow_step(wire), marks)
+}
+
+// What the steps round a block could add up to, if one side takes `step`.
+pub fn totals_with(block: Block, side: Size, step: Step, marks: Marks) -> List<Int> {
+  totals_from(block.wires, 0, side, step, marks)
+}
+
+// The same for just the sides from `first` on.
+fn totals_from(wires: [Wire], first: Size, side: Size, step: Step, marks: Marks) -> List<Int> {
+  decreases wires.size - first
+
+  wire = wires.get(first) else return [0]
+  rest = totals_from(wires, first + 1, side, step, marks)
+  known_step = if first == side { some(step) } else { marks.arrow_step(wire) }
+  if known_step is some(known) { return rest.map(total => total + known) }
+  rest.map(total => total + wire.gap) + rest.map(total => total - wire.gap)
+}
+
+pub fn Deduction.write_on(self, edit marks: Marks) {
+  match self {
+    :lead(wire, step, _) => marks.draw_arrow(wire, step)
+    :count(wire, position) => marks.dials[wire.to] = position
+  }
+}
+
+pub fn Deduction.is_shown_by(self, marks: Marks) -> Bool {
+  match self {
+    :lead(wire, step, _) => marks.shown_step(wire) == step
+    :count(wire, position) => marks.dials.get(wire.to) == position
+  }
+}
+
+pub spec fn Deduction.is_true_of(self, answer: Dials) -> Bool {
+  match self {
+    :lead(wire, step, _) => wire.fits(answer) and wire.step_in(answer) == step
+    :count(wire, position) => answer.get(wire.to) == position
+  }
+}
+
+// Reasoning from marks that are right never leads to one that's wrong.
+pub proof fn is_sound(deduction: Deduction, town: Town, marks: Marks, answer: Dials) {
+  require town.is_solved_by(answer) and marks.are_true_of(answer)
+  require deduction.follows_from(town, marks)
+  claim deduction.is_true_of(answer)
+
+  if deduction is :lead(wire, _, :around(block, side)) {
+    true_total_is_listed(block.wires, 0, side, marks, answer)
+  }
+}
+
+proof fn true_total_is_listed(wires: [Wire], first: Size, side: Size, marks: Marks, answer: Dials) {
+  require first <= wires.size and side < wires.size
+  require wires.all(wire => wire.fits(answer)) and marks.are_true_of(answer)
+  claim totals_from(wires, first, side, wires[side].step_in(answer), marks)
+    .has(total_steps(wires[first..], answer))
+  decreases wires.size - first
+
+  if first < wires.size { true_total_is_listed(wires, first + 1, side, marks, answer) }
+}
