@@ -7,7 +7,7 @@ import ./town { Block, Dials, Town, Wire, total_steps }
 pub type Conflict =
   | own_dials  // The dials at the wire's two ends.
   | next_dial(Wire)  // The dial at the start of another wire into the same generator.
-  | around(block: Block, side: Size)  // A loop, of which the wire is this side.
+  | around(index: Size, side: Size)  // The loop round one of the town's blocks.
 
 pub type Deduction =
   // The walk along the wire takes this step, and not the opposite one.
@@ -42,10 +42,10 @@ fn Conflict.rules_out(self, wire: Wire, step: Step, town: Town, marks: Marks) ->
       and marks.dials.get(other.from) is some(shown)
       and distance(shown, landed) != other.gap
       and town.has_wire(other)
-    :around(block, side) => block.wires.get(side) == wire
+    :around(index, side) => town.blocks.get(index) is some(block)
+      and block.wires.get(side) == wire
       and is_shown_loop(block, marks)
       and not totals_with(block, side, step, marks).any(total => block.allows(total))
-      and town.blocks.has(block)
   }
 }
 
@@ -107,8 +107,8 @@ pub proof fn is_sound(deduction: Deduction, town: Town, marks: Marks, answer: Di
   require deduction.follows_from(town, marks)
   claim deduction.is_true_of(answer)
 
-  if deduction is :lead(wire, _, :around(block, side)) {
-    true_total_is_listed(block.wires, 0, side, marks, answer)
+  if deduction is :lead(_, _, :around(index, side)) {
+    true_total_is_listed(town.blocks[index].wires, 0, side, marks, answer)
   }
 }
 

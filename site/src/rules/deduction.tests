@@ -4,14 +4,14 @@ test "a loop settles the lead that it needs, and not the opposite one" {
   town = pair_of_blocks()
   (block, marks) = (town.blocks[0], Marks.start(town))
   expect totals_with(block, 0, -4, marks).sorted() == [-12, -8, -6, -6, -2, -2, 0, 4]
-  expect Deduction.lead(block.wires[0], 4, :around(block, 0)).follows_from(town, marks)
-  expect not Deduction.lead(block.wires[0], -4, :around(block, 0)).follows_from(town, marks)
+  expect Deduction.lead(block.wires[0], 4, :around(0, 0)).follows_from(town, marks)
+  expect not Deduction.lead(block.wires[0], -4, :around(0, 0)).follows_from(town, marks)
 }
 
 test "a loop that closes either way settles nothing until one of its arrows is known" {
   town = pair_of_blocks()
   block = town.blocks[1]
-  deduction = Deduction.lead(block.wires[0], 1, :around(block, 0))
+  deduction = Deduction.lead(block.wires[0], 1, :around(1, 0))
   var marks = Marks.start(town)
   expect not deduction.follows_from(town, marks)
   marks.draw_arrow(wire_between(town, "B1", "B2"), 3)
@@ -22,7 +22,7 @@ test "a block with no number settles nothing until one of its dials is set" {
   var town = pair_of_blocks()
   town.blocks[1].turns = none
   block = town.blocks[1]
-  deduction = Deduction.lead(block.wires[0], 1, :around(block, 0))
+  deduction = Deduction.lead(block.wires[0], 1, :around(1, 0))
   var marks = Marks.start(town)
   marks.draw_arrow(wire_between(town, "B1", "B2"), 3)
   expect not deduction.follows_from(town, marks)
