@@ -14,8 +14,12 @@ pub fn Marks.start(town: Town) -> Marks {
 
 // The step along a wire that its arrow gives. A wire with no gap needs no arrow.
 pub fn Marks.arrow_step(self, wire: Wire) -> Step? {
-  if wire.gap == 0 or @arrows.has(wire) { return wire.gap }
-  if @arrows.has(wire.reversed()) { -wire.gap } else { none }
+  if wire.gap == 0 { return 0 }
+  match (@arrows.has(wire), @arrows.has(wire.reversed())) {
+    (true, false) => wire.gap
+    (false, true) => -wire.gap
+    else => none
+  }
 }
 
 // The step that the page shows along a wire. Without an arrow, two dials that suit the meter tell
@@ -41,4 +45,9 @@ pub fn Marks.draw_arrow(edit self, wire: Wire, step: Step) {
 pub spec fn Marks.are_true_of(self, answer: Dials) -> Bool {
   (every junction, position in @dials { answer.get(junction) == position })
     and (every arrow in @arrows { arrow.fits(answer) and arrow.step_in(answer) == arrow.gap })
+}
+
+pub spec fn Marks.are_shown_by(self, shown: Marks) -> Bool {
+  (every junction, position in @dials { shown.dials.get(junction) == position })
+    and (every arrow in @arrows { shown.shown_step(arrow) == arrow.gap })
 }

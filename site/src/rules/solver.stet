@@ -64,13 +64,23 @@ pub spec fn are_forced(marks: Marks, town: Town) -> Bool {
   }
 }
 
+// Whatever shows the earlier marks and these deductions shows the later marks too.
+pub spec fn adds_only(found: [Deduction], earlier: Marks, later: Marks) -> Bool {
+  every shown: Marks {
+    if earlier.are_shown_by(shown) and found.all(it => it.is_shown_by(shown)) {
+      later.are_shown_by(shown)
+    }
+  }
+}
+
 pub fn write_all(found: [Deduction], town: Town, edit marks: Marks) {
   proved require are_forced(marks, town)
   proved require every it in found { it.follows_from(town, marks) }
   claim are_forced(marks, town)
+  claim adds_only(found, old marks, marks)
 
   for it in found {
-    invariant are_forced(marks, town)
+    invariant are_forced(marks, town) and adds_only(found, old marks, marks)
 
     prove every answer: Dials {
       if town.is_solved_by(answer) { it.is_true_of(answer) }

@@ -1,0 +1,53 @@
+// Chooses the next hint. It retraces the reasoning from the known generator, passing over whatever
+// the player has right, so that it never builds on one of their mistakes.
+import ./deduction { Deduction, is_sound }
+import ./marks { Marks }
+import ./solver { are_forced, deductions, write_all }
+import ./town { Dials, Town }
+
+// `basis` is the part of the player's work that the deduction may rely on.
+pub data Hint { deduction: Deduction, basis: Marks }
+
+pub fn next_hint(town: Town, marks: Marks) -> Hint? {
+  require marks.dials.get(town.known) == town.known_position
+
+  // A hint follows from what's on the map, and says something that isn't there yet.
+  claim if result is some(hint) {
+    hint.deduction.follows_from(town, hint.basis)
+      and hint.basis.are_shown_by(marks)
+      and not hint.deduction.is_shown_by(marks)
+  }
+
+  // No mistake of the player's can make a hint wrong.
+  claim every answer: Dials {
+    if town.is_solved_by(answer) and result is some(hint) { hint.deduction.is_true_of(answer) }
+  }
+
+  var basis = Marks.start(town)
+  loop {
+    invariant are_forced(basis, town) and basis.are_shown_by(marks)
+
+    found = deductions(town, basis)
+    already_made = found.filter(it => it.is_shown_by(marks))
+    if already_made.is_empty() {
+      deduction = found.first_where(it => corrects(it, marks)) else try found.first()
+      prove every answer: Dials {
+        if town.is_solved_by(answer) { deduction.is_true_of(answer) }
+      } by {
+        is_sound(deduction, town, basis, answer)
+      }
+
+      return Hint { deduction, basis }
+    }
+
+    write_all(already_made, town, edit basis)
+  }
+}
+
+// Whether the player has marked something else in this deduction's place.
+pub fn corrects(deduction: Deduction, marks: Marks) -> Bool {
+  match deduction {
+    :lead(wire, step, _) => marks.shown_step(wire) is some(shown) and shown != step
+    :count(wire, position) => marks.dials.get(wire.to) is some(shown) and shown != position
+  }
+}
