@@ -13,6 +13,11 @@ pub fn Junction.moved(self, right: Int, down: Int) -> Junction {
   Junction { column: @column + right, row: @row + down }
 }
 
+// Row by row, from the top left.
+pub fn junctions(columns: Int, rows: Int) -> List<Junction> {
+  List.filled_by(columns * rows, i => Junction { column: i % columns, row: i / columns })
+}
+
 pub data Lot { top_left: Junction, width: Int = 1, height: Int = 1 }
 
 // The junctions on the lot's edge, clockwise from the top left.

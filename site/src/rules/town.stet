@@ -12,6 +12,8 @@ pub fn Wire.reversed(self) -> Wire { Wire { from: @to, to: @from, gap: @gap } }
 
 pub fn Wire.name(self) -> Text { "{@from.name()}–{@to.name()}" }
 
+pub fn Wire.touches(self, junction: Junction) -> Bool { @from == junction or @to == junction }
+
 // Whether both dials are set, and are as far apart as the meter says.
 pub fn Wire.fits(self, dials: Dials) -> Bool {
   dials.get(@from) is some(from) and dials.get(@to) is some(to) and distance(from, to) == @gap
@@ -109,9 +111,7 @@ pub fn Town.has(self, junction: Junction) -> Bool {
 
 pub fn Town.has_wire(self, wire: Wire) -> Bool { @wires.has(wire) or @wires.has(wire.reversed()) }
 
-pub fn Town.junctions(self) -> List<Junction> {
-  List.filled_by(@columns * @rows, i => Junction { column: i % @columns, row: i / @columns })
-}
+pub fn Town.junctions(self) -> List<Junction> { grid.junctions(@columns, @rows) }
 
 // The wires at a junction, each walked toward it.
 pub fn Town.wires_into(self, junction: Junction) -> List<Wire> {

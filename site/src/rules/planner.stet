@@ -1,0 +1,95 @@
+// Makes up towns. The same plan and seed always give the same town.
+import random { Rng }
+import ./grid { Junction, Lot }
+import ./marks { Marks }
+import ./phase { full_turn }
+import ./solver { deductions, has_one_answer, needs_no_guess, solve }
+import ./town { Dials, Town }
+
+// A draft that's still stuck after this many changes is thrown away.
+const most_changes = 600
+
+// A town shows more than `numbers` of its blocks' numbers only if it can't be solved without them.
+pub data Plan { columns: Int, rows: Int, long_blocks: Int = 0, numbers: Int }
+
+pub fn build(plan: Plan, seed: Int) -> Town {
+  claim has_one_answer(result)
+
+  var rng = random.new(seed)
+  loop {
+    if draft(plan, edit rng) is some(town) and needs_no_guess(town) { return town }
+  }
+}
+
+// Starts from random positions, and moves one unsolved generator at a time. A move is kept unless
+// it makes deduction stop sooner.
+fn draft(plan: Plan, edit rng: Rng) -> Town? {
+  lots = lay_out(plan, edit rng)
+  known = Junction { column: rng.below(plan.columns), row: rng.below(plan.rows) }
+  var dials = scatter(plan, edit rng)
+  var town = try Town.survey(plan.columns, plan.rows, lots, dials, known)
+  var stuck = unsolved(town)
+  for _ in 0..most_changes {
+    junction = rng.choice(stuck) else return with_fewer_numbers(town, plan.numbers, edit rng)
+    var moved = dials
+    moved[junction] = rng.below(full_turn)
+    changed = Town.survey(plan.columns, plan.rows, lots, moved, known) else continue
+    if zero_gaps(changed) > changed.wires.size / 20 { continue }
+    still_stuck = unsolved(changed)
+    if still_stuck.size <= stuck.size { (dials, town, stuck) = (moved, changed, still_stuck) }
+  }
+
+  none
+}
+
+// A meter that reads 0 leaves nothing to work out, so only large towns have any.
+fn zero_gaps(town: Town) -> Int { town.wires.count(wire => wire.gap == 0) }
+
+fn lay_out(plan: Plan, edit rng: Rng) -> List<Lot> {
+  var lots = grid.junctions(plan.columns - 1, plan.rows - 1).map(top_left => Lot { top_left })
+  fewest = lots.size - plan.long_blocks
+  for lot in rng.sample(lots, lots.size) {
+    (right, down) = if rng.below(2) == 0 { (1, 0) } else { (0, 1) }
+    beside = Lot { top_left: lot.top_left.moved(right, down) }
+    if lots.size > fewest and lots.has(beside) and lots.find(lot) is some(index) {
+      lots[index] = Lot { ..lot, width: 1 + right, height: 1 + down }
+      lots.retain(other => other != beside)
+    }
+  }
+
+  lots
+}
+
+// Random positions, in which neighbors are from one to five steps apart.
+fn scatter(plan: Plan, edit rng: Rng) -> Dials {
+  var dials = Dials()
+  for junction in grid.junctions(plan.columns, plan.rows) {
+    neighbors = [junction.moved(-1, 0), junction.moved(0, -1)].filter_map(it => dials.get(it))
+    var position = rng.below(full_turn)
+    while neighbors.any(other => (position - other) % 6 == 0) { position = rng.below(full_turn) }
+    dials[junction] = position
+  }
+
+  dials
+}
+
+// The generators that deduction doesn't reach. A player starts at the known generator, so a town
+// that can't be started there counts as wholly unsolved.
+fn unsolved(town: Town) -> List<Junction> {
+  start = Marks.start(town)
+  can_start = deductions(town, start).any(it => it.wire().touches(town.known))
+  reached = if can_start { solve(town) } else { start }
+  town.junctions().filter(junction => not reached.dials.has(junction))
+}
+
+fn with_fewer_numbers(take town: Town, wanted: Int, edit rng: Rng) -> Town {
+  var order = List.filled_by(town.blocks.size, index => index)
+  rng.shuffle(edit order)
+  for index in order {
+    if town.blocks.count(block => block.turns is not none) <= wanted { break }
+    turns = town.blocks[index].turns.take()
+    if not unsolved(town).is_empty() { town.blocks[index].turns = turns }
+  }
+
+  town
+}
