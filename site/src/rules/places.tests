@@ -1,0 +1,27 @@
+import ./hints { next_hint }
+import ./marks { Marks }
+import ./samples { dials_of }
+
+test "a place reads back from its slug" (stop: Stop, scale: Scale, seed: Seed) {
+  expect Place.from_slug(Place.tour(stop).slug()) == :tour(stop)
+  expect Place.from_slug(Place.random(scale, seed).slug()) == :random(scale, seed)
+}
+
+expect Place.from_slug("2027-01-08")?.slug() == "2027-01-08"
+
+expect Place.from_slug(
+  each("", "0", "13", "city-", "city--1", "city-100000", "moon-1", "2027-02-30")
+) is none
+
+test "the first town has the answer that was worked out by hand" {
+  expect Place.tour(:first_light).town().is_solved_by(dials_of("12 1 5 / 9 4 12"))
+}
+
+test "hints alone lead through every town of the tour, and set every generator" {
+  stop = Stop.all[each(0..12)]
+  town = Place.tour(stop).town()
+  expect town.blocks.count(block => block.wires.size == 6) == stop.long_blocks
+  var marks = Marks.start(town)
+  while next_hint(town, marks) is some(hint) { hint.deduction.write_on(edit marks) }
+  expect town.is_solved_by(marks.dials) and marks.dials.size == stop.columns * stop.rows
+}
