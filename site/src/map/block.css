@@ -1,0 +1,18 @@
+.block { --wall: #2d3d68; --windows: #141d38; --first-windows: #141d38; --delay: 0s }
+.block.closed { --first-windows: #e2ac55 }
+
+.block.lit {
+  --wall: #6a4650;
+  --windows: #ffe08a;
+  --first-windows: #fff3c9;
+  --delay: calc(0.2s + var(--remoteness) * 0.22s);
+}
+
+.ground { fill: #17213f; stroke: transparent; stroke-width: 1.2 }
+.glow { opacity: 0; transition: opacity 1.2s var(--delay) }
+.closed .glow { opacity: 0.2 }
+.lit .glow { opacity: 1 }
+
+.ring { fill: none; stroke: var(--loop); stroke-width: 1.5; stroke-linecap: round }
+.ring-tip { fill: var(--loop) }
+.turns { fill: #ece4ff; font-size: 14px }

@@ -1,0 +1,28 @@
+// A wire on the map, with its meter. The meter points to the generator that leads, once that's
+// known.
+import ../rules/town { Wire }
+import ../game
+import ./geometry { at_middle }
+
+const plain_case = "M-8 -9 H8 Q11 -9 11 -6 V6 Q11 9 8 9 H-8 Q-11 9 -11 6 V-6 Q-11 -9 -8 -9 Z"
+const pointed_case = "M-13 -9 H7 L17 0 L7 9 H-13 L-9.5 0 Z"
+
+pub view Meter(wire: Wire) {
+  live step = game.marks.shown_step(wire) else 0
+  live heading =
+    (if wire.from.row == wire.to.row { 0 } else { 90 }) + (if @step < 0 { 180 } else { 0 })
+
+  <g
+    class="wire"
+    class.pointed={@step != 0}
+    class.live={wire.fits(game.marks.dials)}
+    data-name={wire.name()}
+    transform={at_middle(wire)}
+  >
+    <g class="turned" transform="rotate({@heading})">
+      <path class="cable" d="M-28 0 H28"/>
+      <path class="case" d={if @step == 0 { plain_case } else { pointed_case }}/>
+    </g>
+    <text class="gap">{wire.gap}</text>
+  </g>
+}
