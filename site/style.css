@@ -14,10 +14,25 @@
   --loop: #b9a2ff;
   --fault: #ff7d7d;
   --font-heading: "Iowan Old Style", "Palatino Linotype", Palatino, Georgia, serif;
+  --font-size: 0.9375rem;
   --radius: 10px;
 }
 
+/* The look's own surfaces, in the same blues. */
+:root, .dark {
+  --background: #0a1022;
+  --card: #131c36;
+  --popover: #131c36;
+  --muted: #1c2848;
+  --secondary: #1c2848;
+  --accent: #24325a;
+  --border: #2a385f;
+  --muted-foreground: #a3b1d4;
+}
+
 body { background: radial-gradient(120% 90% at 35% 110%, #17224a, var(--night) 70%) fixed var(--night) }
+
+h2 { font-family: var(--font-heading) }
 
 svg text { font-weight: 700; text-anchor: middle; dominant-baseline: central; pointer-events: none }
 

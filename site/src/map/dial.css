@@ -8,3 +8,12 @@
 .pin { fill: #52658f }
 .hand, .hub { fill: var(--ink); transition: fill 1s }
 .reading { fill: var(--night); font-size: 14.5px; letter-spacing: -0.04em }
+.maybe, .maybes { fill: var(--pencil) }
+.halo { fill: #8fdcf230; stroke: var(--pencil); stroke-width: 1.4 }
+
+/* The generators run up together, so every gap stays as its meter says. */
+.dial.running { --ink: var(--lamp) }
+.running .face { stroke: var(--lamp) }
+.running .rotor { animation: run-up 4.8s ease-in-out }
+
+@keyframes run-up { to { rotate: 3turn } }

@@ -6,3 +6,12 @@
 .live .cable { stroke: var(--copper) }
 .live .case { fill: var(--copper); stroke: var(--copper) }
 .pointed .gap, .live .gap { fill: var(--night) }
+
+.faulty .cable { stroke: var(--fault); stroke-dasharray: 2.5 2.5 }
+.faulty .case { fill: #4a1626; stroke: var(--fault); stroke-width: 1.6 }
+.faulty .gap { fill: #ffd9d9 }
+
+.humming .cable { stroke: #ffe08a; stroke-dasharray: 5 2; animation: flow 0.6s linear 8 }
+.humming .case { fill: var(--lamp); stroke: var(--lamp) }
+
+@keyframes flow { to { stroke-dashoffset: -14 } }

@@ -16,6 +16,8 @@ pub view Meter(wire: Wire) {
     class="wire"
     class.pointed={@step != 0}
     class.live={wire.fits(game.marks.dials)}
+    class.faulty={game.marks.is_faulty(wire)}
+    class.humming={game.is_lit}
     data-name={wire.name()}
     transform={at_middle(wire)}
   >

@@ -1,15 +1,47 @@
 // What has been pencilled on a town, by a player or by the reasoning behind the hints.
-import ./phase { Step }
+import ./grid { Junction }
+import ./phase { Position, Step, numeral }
 import ./town { Dials, Town, Wire }
 
-// An arrow is a wire that's walked toward the generator that leads.
-pub data Marks { dials: Dials = Map(), arrows: Set<Wire> = Set() }
+// An arrow is a wire that's walked toward the generator that leads. Maybes are the player's own
+// reminders, which no rule reads.
+pub data Marks {
+  dials: Dials = Map(),
+  arrows: Set<Wire> = Set(),
+  maybes: Set<(Junction, Position)> = Set(),
+}
 
 // How a town starts, with only its known generator set.
 pub fn Marks.start(town: Town) -> Marks {
   var marks = Marks {}
   marks.dials[town.known] = town.known_position
   marks
+}
+
+// Setting a dial only hides its maybes, so that a player can try one and then go back.
+pub fn Marks.maybes_at(self, junction: Junction) -> List<Position> {
+  if @dials.has(junction) { return [] }
+  @maybes.keys().filter(maybe => maybe.0 == junction).map(maybe => maybe.1).sorted_by(numeral)
+}
+
+pub fn Marks.toggle_maybe(edit self, junction: Junction, position: Position) {
+  was_shown = @maybes_at(junction).has(position)
+  @dials.swap_remove(junction)
+  if was_shown {
+    @maybes.swap_remove((junction, position))
+  } else {
+    @maybes.add((junction, position))
+  }
+}
+
+// Erases a dial's position, or its maybes if it has none.
+pub fn Marks.erase_dial(edit self, junction: Junction) {
+  if @dials.swap_remove(junction) is none { @maybes.retain(maybe => maybe.0 != junction) }
+}
+
+// Whether a wire's two dials are set, and disagree with its meter or its arrow.
+pub fn Marks.is_faulty(self, wire: Wire) -> Bool {
+  @dials.has(wire.from) and @dials.has(wire.to) and @shown_step(wire) != wire.step_in(@dials)
 }
 
 // The step along a wire that its arrow gives. A wire with no gap needs no arrow.

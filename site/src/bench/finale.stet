@@ -1,0 +1,11 @@
+// What the workbench shows once the town is lit.
+import icons { Icon }
+import ../game
+
+pub view Finale() {
+  <div class="finale">
+    <div class="bulb"><Icon name={icons.lightbulb}/></div>
+    <h2>"The lights are on in {game.place.title()}"</h2>
+    <p>"All {game.town.junctions().size} generators are in step."</p>
+  </div>
+}

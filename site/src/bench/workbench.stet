@@ -1,0 +1,16 @@
+// The panel beside the map, which shows whatever is selected.
+import ../game
+import ./dial_tool { DialTool }
+import ./finale { Finale }
+
+pub view Workbench() {
+  <section class="bench" aria-label="Workbench" tabindex="-1">
+    if game.is_lit {
+      <Finale/>
+    } else {
+      match game.selection {
+        :dial(junction) => <DialTool junction={junction}/>
+      }
+    }
+  </section>
+}

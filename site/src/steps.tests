@@ -1,0 +1,28 @@
+// What a player does and reads, for the page tests to share.
+import test_tabs { BrowserTab, css }
+
+pub fn dial(name: Str) -> Text { ".dial[data-name={name}]" }
+pub fn wire(name: Str) -> Text { ".wire[data-name='{name}']" }
+pub fn block(name: Str) -> Text { ".block[data-name='{name}']" }
+
+// Clicks a dial, a meter or a block on the map.
+pub fn touch(tab: BrowserTab, part: Str) { tab.click(css("{part} [role=button]")) }
+
+pub fn has_class(tab: BrowserTab, part: Str, class: Str) -> Bool {
+  tab.count(css("{part}.{class}")) == 1
+}
+
+// Sets dials from a list such as "B1=4 C1=12".
+pub fn set_dials(tab: BrowserTab, settings: Str) {
+  for setting in settings.words() {
+    touch(tab, dial(setting[..2]))
+    tab.click("Position {setting[3..]}")
+  }
+}
+
+// Every dial on the map, row by row, with a dot for a blank one.
+pub fn readings(tab: BrowserTab) -> Text {
+  tab.texts(css(".map .dial")).map(text => if text.is_empty() { "." } else { text }).join(" ")
+}
+
+pub const first_answer = "B1=1 C1=5 A2=9 B2=4 C2=12"

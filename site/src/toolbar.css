@@ -1,0 +1,1 @@
+.toolbar { grid-area: toolbar; display: flex; align-items: center; gap: 0.5rem }

@@ -1,0 +1,26 @@
+import icons { Icon }
+import ./game
+
+pub view Toolbar() {
+  <div class="toolbar">
+    <button
+      class="icon"
+      aria-label="Undo"
+      data-tip="Undo"
+      disabled={not game.can_undo}
+      on.click={game.undo_move()}
+    >
+      <Icon name={icons.undo_2}/>
+    </button>
+    <button
+      class="icon"
+      aria-label="Redo"
+      data-tip="Redo"
+      disabled={not game.can_redo}
+      on.click={game.redo_move()}
+    >
+      <Icon name={icons.redo_2}/>
+    </button>
+    <button disabled={game.is_untouched} on.click={game.play(:start_over)}>"Start over"</button>
+  </div>
+}
