@@ -26,7 +26,8 @@ h1 span { color: var(--lamp); font-style: italic }
 .heading hgroup { display: flex; flex-flow: row wrap; align-items: baseline; gap: 0 0.75rem }
 .heading h2 { margin: 0; font-size: 1.9rem }
 .heading p { margin: 0; color: var(--faint) }
-.tally { flex: none; font-size: 0.85rem; text-align: end }
+.tally { flex: none; height: 2.5rem; font-size: 0.85rem; text-align: end }
+.tally .wrong { color: var(--fault) }
 .tally progress { display: block; width: 100%; height: 0.3rem; margin-top: 0.25rem }
 
 .town { grid-area: town; position: relative; isolation: isolate }

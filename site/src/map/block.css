@@ -16,3 +16,6 @@
 .ring { fill: none; stroke: var(--loop); stroke-width: 1.5; stroke-linecap: round }
 .ring-tip { fill: var(--loop) }
 .turns { fill: #ece4ff; font-size: 14px }
+
+.block.faulty { --loop: var(--fault) }
+.faulty .ground { fill: #3d1a30 }

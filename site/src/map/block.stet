@@ -1,6 +1,7 @@
 // A city block on the map, with the number of turns that it shows.
 import ../rules/town { Block }
 import ../game
+import ../rules/walk { outcome }
 import ../wording { signed }
 import ./geometry { at_junction, pitch }
 import ./skyline { Skyline }
@@ -21,6 +22,7 @@ pub view CityBlock(block: Block) {
   <g
     class="block"
     class.closed={block.fits(game.marks.dials)}
+    class.faulty={outcome(block, game.town, game.marks).is_wrong()}
     class.lit={game.is_lit}
     data-name={block.lot.name()}
     style.--remoteness={@remoteness}

@@ -2,7 +2,9 @@
 // known.
 import ../rules/town { Wire }
 import ../game
+import ../rules/moves { meter_click }
 import ./geometry { at_middle }
+import ./target { Target }
 
 const plain_case = "M-8 -9 H8 Q11 -9 11 -6 V6 Q11 9 8 9 H-8 Q-11 9 -11 6 V-6 Q-11 -9 -8 -9 Z"
 const pointed_case = "M-13 -9 H7 L17 0 L7 9 H-13 L-9.5 0 Z"
@@ -25,6 +27,23 @@ pub view Meter(wire: Wire) {
       <path class="cable" d="M-28 0 H28"/>
       <path class="case" d={if @step == 0 { plain_case } else { pointed_case }}/>
     </g>
-    <text class="gap">{wire.gap}</text>
+    <text class="gap" aria-hidden="true">{wire.gap}</text>
+    <Target
+      label={describe(wire, @step)}
+      x="-21"
+      y="-21"
+      width="42"
+      height="42"
+      rx="21"
+      tabindex="-1"
+      on.activate={if meter_click(wire, game.marks) is some(move) { game.play(move) }}
+    />
   </g>
+}
+
+fn describe(wire: Wire, step: Int) -> Text {
+  reading = "Meter {wire.name()} reads {wire.gap}"
+  lead = if step == 0 { "" } else { ", {wire.leader(step).name()} leads" }
+  fault = if game.marks.is_faulty(wire) { ", but the dials disagree" } else { "" }
+  "{reading}{lead}{fault}"
 }

@@ -1,13 +1,15 @@
 // What a player can do to their marks.
 import ./grid { Junction }
 import ./marks { Marks }
-import ./phase { Position }
-import ./town { Town }
+import ./phase { Position, Step }
+import ./town { Town, Wire }
 
 pub type Move =
   | set_dial(Junction, Position)
   | erase_dial(Junction)
   | toggle_maybe(Junction, Position)
+  | draw_arrow(Wire, Step)
+  | erase_arrow(Wire)
   | start_over
 
 pub fn Move.make(self, town: Town, edit marks: Marks) {
@@ -28,6 +30,20 @@ pub fn Move.make(self, town: Town, edit marks: Marks) {
     :set_dial(junction, position) => marks.dials[junction] = position
     :erase_dial(junction) => marks.erase_dial(junction)
     :toggle_maybe(junction, position) => marks.toggle_maybe(junction, position)
+    :draw_arrow(wire, step) => marks.draw_arrow(wire, step)
+    :erase_arrow(wire) => marks.erase_arrow(wire)
     :start_over => marks = Marks.start(town)
   }
+
+  // The dials now tell which way every meter points, even where the player's arrow was wrong.
+  if town.is_solved_by(marks.dials) { marks = Marks { dials: marks.dials } }
+}
+
+// A click on a meter points it forward, then backward, and then neither way. Between two dials that
+// are set there's nothing to choose, so a click only erases an arrow that disagrees with them.
+pub fn meter_click(wire: Wire, marks: Marks) -> Move? {
+  if marks.is_faulty(wire) { return :erase_arrow(wire) }
+  if wire.gap == 0 or wire.fits(marks.dials) { return none }
+  step = marks.arrow_step(wire) else return :draw_arrow(wire, wire.gap)
+  if step > 0 { :draw_arrow(wire, -step) } else { :erase_arrow(wire) }
 }

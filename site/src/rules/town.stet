@@ -14,6 +14,11 @@ pub fn Wire.name(self) -> Text { "{@from.name()}–{@to.name()}" }
 
 pub fn Wire.touches(self, junction: Junction) -> Bool { @from == junction or @to == junction }
 
+// The end that's ahead, if the walk along the wire takes this step.
+pub fn Wire.leader(self, step: Int) -> Junction {
+  if step > 0 { @to } else { @from }
+}
+
 // Whether both dials are set, and are as far apart as the meter says.
 pub fn Wire.fits(self, dials: Dials) -> Bool {
   dials.get(@from) is some(from) and dials.get(@to) is some(to) and distance(from, to) == @gap
