@@ -26,3 +26,8 @@ pub fn readings(tab: BrowserTab) -> Text {
 }
 
 pub const first_answer = "B1=1 C1=5 A2=9 B2=4 C2=12"
+
+// Chooses steps in the loop that's open, each given as "A1 to B1: +1".
+pub fn choose_steps(tab: BrowserTab, steps: [Str]) {
+  for step in steps { tab.click(step) }
+}

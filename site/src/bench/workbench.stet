@@ -2,6 +2,7 @@
 import ../game
 import ./dial_tool { DialTool }
 import ./finale { Finale }
+import ./loop_tool { LoopTool }
 
 pub view Workbench() {
   <section class="bench" aria-label="Workbench" tabindex="-1">
@@ -10,6 +11,7 @@ pub view Workbench() {
     } else {
       match game.selection {
         :dial(junction) => <DialTool junction={junction}/>
+        :block(index) => <LoopTool block={game.town.blocks[index]}/>
       }
     }
   </section>

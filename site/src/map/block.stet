@@ -5,11 +5,12 @@ import ../rules/walk { outcome }
 import ../wording { signed }
 import ./geometry { at_junction, pitch }
 import ./skyline { Skyline }
+import ./target { Target }
 
 // Half the width of a street.
 const curb = 12
 
-pub view CityBlock(block: Block) {
+pub view CityBlock(block: Block, index: Size) {
   live width = block.lot.width * pitch - 2 * curb
   live height = block.lot.height * pitch - 2 * curb
   live corner = block.lot.top_left
@@ -23,6 +24,7 @@ pub view CityBlock(block: Block) {
     class="block"
     class.closed={block.fits(game.marks.dials)}
     class.faulty={outcome(block, game.town, game.marks).is_wrong()}
+    class.selected={game.selection == :block(index) and not game.is_lit}
     class.lit={game.is_lit}
     data-name={block.lot.name()}
     style.--remoteness={@remoteness}
@@ -34,12 +36,27 @@ pub view CityBlock(block: Block) {
     if block.turns is some(turns) {
       <g transform="translate({block.lot.width * pitch / 2} 35)"><TurnSign turns={turns}/></g>
     }
+    <Target
+      label={describe(block)}
+      x={curb}
+      y={curb}
+      width={@width}
+      height={@height}
+      rx="7"
+      tabindex="0"
+      on.activate={game.select(:block(index))}
+    />
   </g>
+}
+
+fn describe(block: Block) -> Text {
+  turns = block.turns else return "Block {block.lot.name()}, with no number"
+  "Block {block.lot.name()}, turns {signed(turns)}"
 }
 
 // The ring's arrow is always clockwise, since that's the way in which the turns are counted.
 view TurnSign(turns: Int) {
   <path class="ring" d="M4.8 -13.2 A14 14 0 1 1 -7 -12.1"/>
   <path class="ring-tip" d="M-1.6 -14.4 L-9 -15.6 L-5.8 -8.8 Z"/>
-  <text class="turns">{signed(turns)}</text>
+  <text class="turns" aria-hidden="true">{signed(turns)}</text>
 }

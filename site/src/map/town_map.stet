@@ -33,7 +33,7 @@ pub view TownMap() {
       }
       for row in 0..game.town.rows { <text x="-36" y={row * pitch}>{row + 1}</text> }
     </g>
-    for index, block in game.town.blocks key index { <CityBlock block={block}/> }
+    for index, block in game.town.blocks key index { <CityBlock block={block} index={index}/> }
     for index, wire in game.town.wires key index { <Meter wire={wire}/> }
     for index, junction in game.town.junctions() key index { <Dial junction={junction}/> }
   </svg>

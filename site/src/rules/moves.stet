@@ -3,9 +3,11 @@ import ./grid { Junction }
 import ./marks { Marks }
 import ./phase { Position, Step }
 import ./town { Town, Wire }
+import ./walk { Landing }
 
 pub type Move =
   | set_dial(Junction, Position)
+  | set_dials(List<Landing>)
   | erase_dial(Junction)
   | toggle_maybe(Junction, Position)
   | draw_arrow(Wire, Step)
@@ -28,6 +30,9 @@ pub fn Move.make(self, town: Town, edit marks: Marks) {
     :set_dial(junction, _) | :erase_dial(junction) | :toggle_maybe(junction, _)
       if junction == town.known => {}
     :set_dial(junction, position) => marks.dials[junction] = position
+    :set_dials(landings) => for landing in landings {
+      if landing.junction != town.known { marks.dials[landing.junction] = landing.position }
+    }
     :erase_dial(junction) => marks.erase_dial(junction)
     :toggle_maybe(junction, position) => marks.toggle_maybe(junction, position)
     :draw_arrow(wire, step) => marks.draw_arrow(wire, step)
