@@ -12,6 +12,7 @@
   --copper: #e9a765;
   --pencil: #8fdcf2;
   --loop: #b9a2ff;
+  --hint: #7fe8b5;
   --fault: #ff7d7d;
   --font-heading: "Iowan Old Style", "Palatino Linotype", Palatino, Georgia, serif;
   --font-size: 0.9375rem;

@@ -18,6 +18,7 @@ h1 span { color: var(--lamp); font-style: italic }
   grid-template:
     "heading toolbar" auto
     "town    bench" minmax(0, 1fr)
+    "caption bench" auto
     / minmax(0, 1fr) 22rem;
   gap: 0.75rem 2rem;
 }
@@ -49,6 +50,6 @@ h1 span { color: var(--lamp); font-style: italic }
   .page { height: auto; padding: 0 0.6rem 1rem }
   .masthead { gap: 0; padding: 0.4rem 0 }
   h1 { font-size: 1.05rem }
-  .desk { grid-template: "heading" "town" "toolbar" "bench" / minmax(0, 1fr); gap: 0.5rem }
+  .desk { grid-template: "heading" "town" "toolbar" "caption" "bench" / minmax(0, 1fr); gap: 0.5rem }
   .heading h2 { font-size: 1.3rem }
 }

@@ -2,6 +2,7 @@
 import widgets/tooltips
 import ./bench/workbench { Workbench }
 import ./game
+import ./guide/caption { Caption }
 import ./map/town_map { TownMap }
 import ./rules/walk { outcome }
 import ./toolbar { Toolbar }
@@ -15,6 +16,7 @@ view Page() {
       <TownHeading/>
       <div class="town"><TownMap/></div>
       <Toolbar/>
+      <Caption/>
       <Workbench/>
     </main>
     <tooltips.Tooltips/>

@@ -17,8 +17,8 @@ test "a chosen position shows on the map, and choosing it again takes it back" {
 test "each set neighbor offers two positions, and a wire that's off its meter is marked" {
   tab = open_tab("/")
   set_dials(tab, "B1=1 A2=9 B2=10")
-  expect tab.texts(css(".neighbors li")) == ["3 from B1’s 1: 10 or 4", "5 from A2’s 9: 4 or 2"]
-  expect tab.texts(css(".neighbors .broken")) == ["5 from A2’s 9: 4 or 2"]
+  expect tab.texts(css(".neighbors li")) == ["3 from B1's 1: 10 or 4", "5 from A2's 9: 4 or 2"]
+  expect tab.texts(css(".neighbors .broken")) == ["5 from A2's 9: 4 or 2"]
   expect has_class(tab, wire("A2–B2"), "faulty") and tab.count(css(".wire.faulty")) == 1
   expect tab.is_visible("3 of 7 meters matched")
   tab.click("Erase")

@@ -3,7 +3,8 @@ import extra/undo { History }
 import ./rules/town { Town }
 import ./rules/grid { Junction }
 import ./rules/marks { Marks }
-import ./rules/moves { Move }
+import ./rules/moves { Move, pencil_in }
+import ./rules/hints { Hint, next_hint }
 import ./rules/phase { Position }
 import ./rules/places { Place }
 
@@ -15,6 +16,7 @@ pub var town = @place.town()
 pub var marks = Marks.start(@town)
 pub var selection = first_selection(@town)
 pub var is_marking_maybes = false
+pub var hint: Hint? = none
 var history = History<Marks>.new()
 
 pub live is_lit = @town.is_solved_by(@marks.dials)
@@ -33,7 +35,15 @@ pub fn select(selection: Selection) { @selection = selection }
 pub fn toggle_maybes() { @is_marking_maybes = not @is_marking_maybes }
 
 pub fn play(move: Move) {
-  @history.change(edit @marks, it => move.make(@town, edit it))
+  change_marks(marks => @history.change(edit marks, it => move.make(@town, edit it)))
+}
+
+fn change_marks(change: fn(edit Marks)) {
+  var changed = @marks
+  change(edit changed)
+  if changed == @marks { return }
+  @marks = changed
+  @hint = none
 }
 
 // Choosing the position that a dial is already at takes it back.
@@ -47,6 +57,20 @@ pub fn choose(junction: Junction, position: Position) {
   }
 }
 
-pub fn undo_move() { @history.undo(edit @marks) }
+pub fn undo_move() { change_marks(marks => @history.undo(edit marks)) }
 
-pub fn redo_move() { @history.redo(edit @marks) }
+pub fn redo_move() { change_marks(marks => @history.redo(edit marks)) }
+
+pub fn ask_for_hint() {
+  found = next_hint(@town, @marks) else return
+  @selection = match found.deduction {
+    :lead(_, _, :around(index, _)) => :block(index)
+    else => :dial(found.deduction.wire().to)
+  }
+
+  @hint = found
+}
+
+pub fn follow_hint() {
+  if @hint is some(hint) { play(pencil_in(hint.deduction)) }
+}

@@ -76,7 +76,7 @@ view Neighbor(wire: Wire) {
   is_broken = game.marks.dials.get(wire.to) is some(to) and distance(from, to) != wire.gap
 
   <li class.broken={is_broken}>
-    <span>"{wire.gap} from {wire.from.name()}’s {numeral(from)}: "</span>
+    <span>"{wire.gap} from {wire.from.name()}'s {numeral(from)}: "</span>
     <strong>
       {numeral(advance(from, -wire.gap))}
       if wire.gap > 0 { " or {numeral(advance(from, wire.gap))}" }

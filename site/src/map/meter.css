@@ -11,6 +11,9 @@
 .faulty .case { fill: #4a1626; stroke: var(--fault); stroke-width: 1.6 }
 .faulty .gap { fill: #ffd9d9 }
 
+.spotlight { fill: #7fe8b540; stroke: var(--hint); stroke-width: 1.4 }
+.hinted .cable { stroke: var(--hint) }
+
 .humming .cable { stroke: #ffe08a; stroke-dasharray: 5 2; animation: flow 0.6s linear 8 }
 .humming .case { fill: var(--lamp); stroke: var(--lamp) }
 

@@ -13,16 +13,20 @@ pub view Meter(wire: Wire) {
   live step = game.marks.shown_step(wire) else 0
   live heading =
     (if wire.from.row == wire.to.row { 0 } else { 90 }) + (if @step < 0 { 180 } else { 0 })
+  live is_hinted =
+    game.hint?.deduction.wire() is some(hinted) and (hinted == wire or hinted == wire.reversed())
 
   <g
     class="wire"
     class.pointed={@step != 0}
     class.live={wire.fits(game.marks.dials)}
     class.faulty={game.marks.is_faulty(wire)}
+    class.hinted={@is_hinted}
     class.humming={game.is_lit}
     data-name={wire.name()}
     transform={at_middle(wire)}
   >
+    if @is_hinted { <circle class="spotlight" r="19"/> }
     <g class="turned" transform="rotate({@heading})">
       <path class="cable" d="M-28 0 H28"/>
       <path class="case" d={if @step == 0 { plain_case } else { pointed_case }}/>

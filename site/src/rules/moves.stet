@@ -1,4 +1,5 @@
 // What a player can do to their marks.
+import ./deduction { Deduction }
 import ./grid { Junction }
 import ./marks { Marks }
 import ./phase { Position, Step }
@@ -51,4 +52,11 @@ pub fn meter_click(wire: Wire, marks: Marks) -> Move? {
   if wire.gap == 0 or wire.fits(marks.dials) { return none }
   step = marks.arrow_step(wire) else return :draw_arrow(wire, wire.gap)
   if step > 0 { :draw_arrow(wire, -step) } else { :erase_arrow(wire) }
+}
+
+pub fn pencil_in(deduction: Deduction) -> Move {
+  match deduction {
+    :lead(wire, step, _) => :draw_arrow(wire, step)
+    :count(wire, position) => :set_dial(wire.to, position)
+  }
 }

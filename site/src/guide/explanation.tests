@@ -1,0 +1,29 @@
+import ../rules/samples { dials_of, pair_of_blocks, wire_between }
+
+test "a conflict with a neighbor's dial gives the position and both gaps" {
+  town = pair_of_blocks()
+  deduction =
+    Deduction.lead(wire_between(town, "B1", "C1"), 1, :next_dial(wire_between(town, "C2", "C1")))
+  expect conclusion(deduction) == "C1 leads B1."
+  expect reason(Hint { deduction, basis: Marks { dials: dials_of("12 4 ? / ? ? 3") } }, town)
+    == "If B1 led, C1 would be at 3. That's 0 from C2's 3, but their meter reads 2."
+}
+
+test "a conflict with a wire's own dials gives both positions" {
+  town = pair_of_blocks()
+  deduction = Deduction.lead(wire_between(town, "A1", "A2"), -2, :own_dials)
+  expect conclusion(deduction) == "A1 leads A2."
+  expect reason(Hint { deduction, basis: Marks { dials: dials_of("12 / 10") } }, town)
+    == "If A2 led, A2 would be at 2, but its dial shows 10."
+}
+
+test "a block with no number names the dial that its loop has to come back to" {
+  var town = pair_of_blocks()
+  town.blocks[1].turns = none
+  var basis = Marks { dials: dials_of("12 ? ? / ? 7") }
+  basis.draw_arrow(wire_between(town, "B1", "B2"), 3)
+  deduction = Deduction.lead(wire_between(town, "C1", "C2"), -2, :around(1, 1))
+  expect reason(Hint { deduction, basis }, town)
+    == "If C2 led, the steps round block B1–C2 would be −3, ±1, +2, ±4. "
+      + "Those can't total a multiple of 12, so they'd never come back to B2's 7."
+}
