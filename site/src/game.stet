@@ -1,24 +1,30 @@
 // The game in progress.
+import storage
 import extra/undo { History }
-import ./rules/town { Town }
 import ./rules/grid { Junction }
+import ./rules/hints { Hint, next_hint }
 import ./rules/marks { Marks }
 import ./rules/moves { Move, pencil_in }
-import ./rules/hints { Hint, next_hint }
+import ./rules/notebook { Notebook }
 import ./rules/phase { Position }
 import ./rules/places { Place }
+import ./rules/town { Town }
 
 // What's open on the workbench.
 pub type Selection = dial(Junction) | block(index: Size)
 
+live saved = storage.slot("notebook", Notebook {}, on.outside_change: take_up_other_tabs_work())
+
 pub var place = Place.tour(:first_light)
 pub var town = @place.town()
-pub var marks = Marks.start(@town)
 pub var selection = first_selection(@town)
 pub var is_marking_maybes = false
 pub var hint: Hint? = none
+var sheet = @saved.value.sheet_for(@place.slug(), @town)
 var history = History<Marks>.new()
 
+pub live marks = @sheet.marks
+pub live hints_given = @sheet.hints_given
 pub live is_lit = @town.is_solved_by(@marks.dials)
 pub live is_untouched = @marks == Marks.start(@town)
 pub live can_undo = @history.can_undo()
@@ -36,14 +42,6 @@ pub fn toggle_maybes() { @is_marking_maybes = not @is_marking_maybes }
 
 pub fn play(move: Move) {
   change_marks(marks => @history.change(edit marks, it => move.make(@town, edit it)))
-}
-
-fn change_marks(change: fn(edit Marks)) {
-  var changed = @marks
-  change(edit changed)
-  if changed == @marks { return }
-  @marks = changed
-  @hint = none
 }
 
 // Choosing the position that a dial is already at takes it back.
@@ -68,9 +66,36 @@ pub fn ask_for_hint() {
     else => :dial(found.deduction.wire().to)
   }
 
+  if @hint is none { @sheet.hints_given += 1 }
   @hint = found
+  save()
 }
 
 pub fn follow_hint() {
   if @hint is some(hint) { play(pencil_in(hint.deduction)) }
+}
+
+fn change_marks(change: fn(edit Marks)) {
+  var changed = @marks
+  change(edit changed)
+  if changed == @marks { return }
+  @sheet.marks = changed
+  @hint = none
+  save()
+}
+
+fn save() {
+  (slug, latest, is_solved) = (@place.slug(), @sheet, @is_lit)
+  @saved.change(notebook => notebook.write(slug, latest, is_solved))
+}
+
+// The history goes too, or Undo would erase what the other tab did.
+fn take_up_other_tabs_work() {
+  theirs = @saved.value.sheet_for(@place.slug(), @town)
+  if theirs.marks != @marks {
+    @history.clear()
+    @hint = none
+  }
+
+  @sheet = theirs
 }

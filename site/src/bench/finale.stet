@@ -6,6 +6,13 @@ pub view Finale() {
   <div class="finale">
     <div class="bulb"><Icon name={icons.lightbulb}/></div>
     <h2>"The lights are on in {game.place.title()}"</h2>
-    <p>"All {game.town.junctions().size} generators are in step."</p>
+    <p>
+      "All {game.town.junctions().size} generators are in step"
+      if game.hints_given == 0 {
+        ", without a hint."
+      } else {
+        ". You've had {game.hints_given.with_noun("hint", "hints")} in this town."
+      }
+    </p>
   </div>
 }
