@@ -1,5 +1,10 @@
 // Generators Out of Step: a puzzle of phase dials, meters and city blocks.
+import icons { Icon }
+import site
+import widgets/toasts
 import widgets/tooltips
+
+import ./atlas { Atlas }
 import ./bench/workbench { Workbench }
 import ./game
 import ./guide/caption { Caption }
@@ -7,10 +12,18 @@ import ./map/town_map { TownMap }
 import ./rules/walk { outcome }
 import ./toolbar { Toolbar }
 
+// The site works from any folder.
+const config = site.Config { base: "./" }
+
 view Page() {
+  var is_atlas_open = false
+
   <div class="page dark">
     <header class="masthead">
       <h1>"Generators " <span>"Out of Step"</span></h1>
+      <button class="ghost" on.click={@is_atlas_open = true}>
+        <Icon name={icons.map}/>"Towns"
+      </button>
     </header>
     <main class="desk" class.lit={game.is_lit}>
       <TownHeading/>
@@ -19,6 +32,8 @@ view Page() {
       <Caption/>
       <Workbench/>
     </main>
+    if @is_atlas_open { <Atlas on.close={@is_atlas_open = false}/> }
+    <toasts.ToastList/>
     <tooltips.Tooltips/>
   </div>
 }

@@ -1,4 +1,5 @@
 // The game in progress.
+import router
 import storage
 import extra/undo { History }
 import ./rules/grid { Junction }
@@ -15,7 +16,7 @@ pub type Selection = dial(Junction) | block(index: Size)
 
 live saved = storage.slot("notebook", Notebook {}, on.outside_change: take_up_other_tabs_work())
 
-pub var place = Place.tour(:first_light)
+pub var place = first_place()
 pub var town = @place.town()
 pub var selection = first_selection(@town)
 pub var is_marking_maybes = false
@@ -29,6 +30,24 @@ pub live is_lit = @town.is_solved_by(@marks.dials)
 pub live is_untouched = @marks == Marks.start(@town)
 pub live can_undo = @history.can_undo()
 pub live can_redo = @history.can_redo()
+
+pub fn has_lit(place: Place) -> Bool { @saved.value.lit.has(place.slug()) }
+
+fn first_place() -> Place {
+  if Place.from_slug(router.query("town") else "") is some(linked) { return linked }
+  Place.from_slug(@saved.value.latest_slug() else "") else :tour(:first_light)
+}
+
+pub fn open(place: Place) {
+  if place == @place { return }
+  @place = place
+  @town = place.town()
+  @sheet = @saved.value.sheet_for(place.slug(), @town)
+  @selection = first_selection(@town)
+  @is_marking_maybes = false
+  @hint = none
+  @history.clear()
+}
 
 // Every town is started from a block that shows a turn, beside its known generator.
 fn first_selection(town: Town) -> Selection {

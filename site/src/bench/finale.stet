@@ -1,6 +1,7 @@
 // What the workbench shows once the town is lit.
 import icons { Icon }
 import ../game
+import ../travel
 
 pub view Finale() {
   <div class="finale">
@@ -14,5 +15,8 @@ pub view Finale() {
         ". You've had {game.hints_given.with_noun("hint", "hints")} in this town."
       }
     </p>
+    <button class="primary" on.click={travel.go_onward()}>
+      "Next town"<Icon name={icons.arrow_right}/>
+    </button>
   </div>
 }

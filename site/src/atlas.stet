@@ -1,0 +1,65 @@
+// The dialog in which a town is chosen.
+import icons { Icon }
+import widgets/dialog
+import ./game
+import ./rules/grid
+import ./rules/places { Place, Scale, Stop }
+import ./travel
+
+pub view Atlas(on.close) {
+  fn visit(place: Place) {
+    travel.go_to(place)
+    on.close()
+  }
+
+  live lit_count = Stop.all.count(stop => game.has_lit(:tour(stop)))
+
+  <dialog.Dialog class="atlas" aria-label="Choose a town" on.close={on.close()}>
+    <header>
+      <hgroup><h2>"The tour"</h2><p>"{@lit_count} of {Stop.all.size} towns lit"</p></hgroup>
+      <button class="icon ghost" aria-label="Close" on.click={on.close()}>
+        <Icon name={icons.x}/>
+      </button>
+    </header>
+    <div class="tiles">
+      for stop in Stop.all {
+        <Tile
+          title={stop.title}
+          columns={stop.columns}
+          rows={stop.rows}
+          is_lit={game.has_lit(:tour(stop))}
+          aria-current={if game.place == :tour(stop) { "true" }}
+          on.click={visit(:tour(stop))}
+        />
+      }
+    </div>
+    <header>
+      <hgroup><h2>"Further afield"</h2><p>"A new town every time"</p></hgroup>
+      <button on.click={visit(travel.todays_place())}>
+        <Icon name={icons.calendar}/>"Today's town"
+      </button>
+    </header>
+    <div class="tiles">
+      for scale in Scale.all {
+        <Tile
+          title={scale.title}
+          columns={scale.plan.columns}
+          rows={scale.plan.rows}
+          on.click={visit(travel.random_place(scale))}
+        />
+      }
+    </div>
+  </dialog.Dialog>
+}
+
+// Its picture has a dot for each generator.
+view Tile(title: Str, columns: Int, rows: Int, is_lit: Bool = false, ...button) {
+  <button class="plain tile" class.lit={is_lit} aria-label={if is_lit { "{title}, lit" }} ...>
+    <svg viewBox="{columns - 7} {rows - 6} 12 10" aria-hidden="true">
+      for i, junction in grid.junctions(columns, rows) key i {
+        <circle cx={junction.column * 2} cy={junction.row * 2} r="0.6"/>
+      }
+    </svg>
+    {title}
+  </button>
+}
