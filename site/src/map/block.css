@@ -1,5 +1,5 @@
-.block { --wall: #2d3d68; --windows: #141d38; --first-windows: #141d38; --delay: 0s }
-.block.selected { --wall: #424b88 }
+.block { --wall: #384b7e; --windows: #141d38; --first-windows: #141d38; --delay: 0s }
+.block.selected { --wall: #4c5699 }
 .block.closed { --first-windows: #e2ac55 }
 
 .block.lit {
@@ -9,7 +9,7 @@
   --delay: calc(0.2s + var(--remoteness) * 0.22s);
 }
 
-.ground { fill: #17213f; stroke: transparent; stroke-width: 1.2 }
+.ground { fill: #1a2548; stroke: transparent; stroke-width: 1.2 }
 .selected .ground { fill: #212856; stroke: var(--loop) }
 .glow { opacity: 0; transition: opacity 1.2s var(--delay) }
 .closed .glow { opacity: 0.2 }

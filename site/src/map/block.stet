@@ -4,7 +4,7 @@ import ../game
 import ../rules/walk { outcome }
 import ../wording { signed }
 import ./geometry { at_junction, pitch }
-import ./skyline { Skyline }
+import ./skyline { Park, Skyline }
 import ./target { Target }
 
 // Half the width of a street.
@@ -14,6 +14,8 @@ pub view CityBlock(block: Block, index: Size) {
   live width = block.lot.width * pitch - 2 * curb
   live height = block.lot.height * pitch - 2 * curb
   live corner = block.lot.top_left
+  live is_long = block.lot.width * block.lot.height > 1
+  live sign_y = if @is_long { block.lot.height * pitch / 2 } else { 35 }
 
   // The lights spread outward from the known generator.
   live remoteness =
@@ -32,10 +34,10 @@ pub view CityBlock(block: Block, index: Size) {
   >
     <rect class="ground" x={curb} y={curb} width={@width} height={@height} rx="7"/>
     <rect class="glow" x={curb} y={curb} width={@width} height={@height} rx="7" fill="url(#glow)"/>
-    <Skyline lot={block.lot} has_sign={block.turns is not none} seed={@seed}/>
-    if block.turns is some(turns) {
-      <g transform="translate({block.lot.width * pitch / 2} 35)"><TurnSign turns={turns}/></g>
-    }
+    <Skyline lot={block.lot} is_low={block.turns is not none and not @is_long} seed={@seed}/>
+    <g transform="translate({block.lot.width * pitch / 2} {@sign_y})">
+      if block.turns is some(turns) { <TurnSign turns={turns}/> } else if @is_long { <Park/> }
+    </g>
     <Target
       label={describe(block)}
       x={curb}

@@ -6,3 +6,4 @@
 .windows { fill: var(--windows); transition: fill 0.4s var(--delay) }
 .wave-0 { fill: var(--first-windows) }
 .wave-2 { transition-delay: calc(var(--delay) * 1.4) }
+.lamp { stroke: var(--wall) }

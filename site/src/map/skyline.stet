@@ -1,6 +1,6 @@
 // The houses on a lot. They're only scenery, but their windows are the town's lights.
 import random { Rng }
-import ../rules/grid { Lot }
+import ../rules/grid { Junction, Lot }
 import ./geometry { pitch }
 
 const story_height = 8
@@ -40,20 +40,17 @@ fn House.windows(self, first: Int) -> Text {
   path
 }
 
-// A row of houses, centered on the lot. Those under the block's number are kept low.
-fn terrace(ground: Int, lot_width: Int, has_sign: Bool, edit rng: Rng) -> List<House> {
-  var houses = List<House>(), left = setback
-  end = lot_width - setback
+// A row of houses, centered in one square of the lot.
+fn terrace(square: Junction, is_low: Bool, edit rng: Rng) -> List<House> {
+  var houses = List<House>(), left = square.column * pitch + setback
+  end = (square.column + 1) * pitch - setback
   while end - left >= bay_width + 3 {
-    bays = min(rng.between(1, 3), (end - left - 3) / bay_width)
-    is_low = has_sign and (left + bays * bay_width / 2 - lot_width / 2).abs() < 28
-    stories = if is_low { rng.between(1, 2) } else { rng.between(2, 5) }
     house = House {
       left,
-      ground,
-      bays,
-      stories,
-      roof: Roof.all[rng.below(4)],
+      ground: (square.row + 1) * pitch - 19,
+      bays: min(rng.between(1, 3), (end - left - 3) / bay_width),
+      stories: if is_low { rng.between(1, 2) } else { rng.between(2, 5) },
+      roof: Roof.all[rng.below(Roof.all.size)],
       shade: houses.size % 3,
     }
 
@@ -65,22 +62,28 @@ fn terrace(ground: Int, lot_width: Int, has_sign: Bool, edit rng: Rng) -> List<H
   houses
 }
 
-fn houses_on(lot: Lot, has_sign: Bool, seed: Int) -> List<House> {
+fn houses_on(lot: Lot, is_low: Bool, seed: Int) -> List<House> {
   var rng = random.new(seed), houses = List<House>()
-  for street in 1..=lot.height {
-    houses.append(
-      terrace(street * pitch - 19, lot.width * pitch, has_sign and street == 1, edit rng)
-    )
+  for square in grid.junctions(lot.width, lot.height) {
+    houses.append(terrace(square, is_low, edit rng))
   }
 
   houses
 }
 
-pub view Skyline(lot: Lot, has_sign: Bool, seed: Int) {
-  for i, house in houses_on(lot, has_sign, seed) key i {
+// Low houses leave room for a number above them.
+pub view Skyline(lot: Lot, is_low: Bool, seed: Int) {
+  for i, house in houses_on(lot, is_low, seed) key i {
     <path class="house shade-{house.shade}" d={house.outline()}/>
     for wave in 0..3 {
       <path class="windows wave-{wave}" d={house.windows(wave)}/>
     }
   }
+}
+
+// Two trees and a street lamp.
+pub view Park() {
+  <path class="house" d="M-13 13 v-4 h-6 l5 -8 h-3 l5 -10 l5 10 h-3 l5 8 h-6 v4 Z"/>
+  <path class="house" d="M11 13 v-5 a7 7.5 0 1 1 2 0 v5 Z M-0.7 13 v-20 h1.4 v20 Z"/>
+  <circle class="windows wave-0 lamp" cy="-9" r="2.8"/>
 }
