@@ -1,13 +1,14 @@
 // The towns that a player can visit: a tour of twelve, one for each day, and endless others.
 import time { Date }
 import ./planner { Plan }
-import ./solver { has_one_answer }
-import ./town { Town }
+import ./solver { has_one_answer, needs_no_guess }
+import ./grid { Lot }
+import ./town { Dials, Town }
 
 pub table Stop | title: Str | columns: Int | rows: Int | long_blocks: Int | numbers: Int
-    | seed: Int {
-  first_light    | "First Light"    | 3 | 2 | 0 | 2 | 6
-  candlewick     | "Candlewick"     | 3 | 3 | 0 | 4 | 9
+    | seed: Int? {
+  first_light    | "First Light"    | 3 | 2 | 0 | 2 | none
+  candlewick     | "Candlewick"     | 3 | 3 | 0 | 4 | 228
   little_dimming | "Little Dimming" | 3 | 3 | 0 | 2 | 2
   long_acre      | "Long Acre"      | 4 | 3 | 1 | 4 | 1
   ohmstead       | "Ohmstead"       | 4 | 4 | 0 | 5 | 1
@@ -66,10 +67,27 @@ pub fn Place.town(self) -> Town {
   claim has_one_answer(result)
 
   match self {
-    :tour(stop) => planner.build(stop.plan(), stop.seed)
+    :tour(stop) => if stop.seed is some(seed) {
+      planner.build(stop.plan(), seed)
+    } else {
+      first_town()
+    }
     :daily(date) => planner.build(Scale.borough.plan, seed_of(date))
     :random(scale, seed) => planner.build(scale.plan, seed)
   }
+}
+
+// This one is laid out by hand, since its lesson goes through it block by block.
+fn first_town() -> Town {
+  junctions = grid.junctions(3, 2)
+  var dials = Dials()
+  for i, position in [0, 1, 5, 9, 4, 0] { dials[junctions[i]] = position }
+  lots = junctions[..2].map(top_left => Lot { top_left })
+  if Town.survey(3, 2, lots, dials, junctions[0]) is some(town) and needs_no_guess(town) {
+    return town
+  }
+
+  panic("the first town has to be solved without a guess")
 }
 
 fn Stop.plan(self) -> Plan {

@@ -25,3 +25,12 @@ test "hints alone lead through every town of the tour, and set every generator" 
   while next_hint(town, marks) is some(hint) { hint.deduction.write_on(edit marks) }
   expect town.is_solved_by(marks.dials) and marks.dials.size == stop.columns * stop.rows
 }
+
+// Saved marks and shared links name a town by its seed, so a change to the planner would spoil
+// them.
+test "the tour's towns are the ones that players have saved" {
+  first_meters =
+    Stop.all.map(stop => Place.tour(stop).town().wires[..7].map(wire => "{wire.gap}").join(""))
+  expect first_meters.join(" ")
+    == "1353454 4125232 4433332 5331243 2455343 5125432 5511243 2154442 5355432 4552452 2343441 4341243"
+}

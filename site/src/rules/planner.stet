@@ -6,8 +6,8 @@ import ./phase { full_turn }
 import ./solver { deductions, has_one_answer, needs_no_guess, solve }
 import ./town { Dials, Town }
 
-// A draft that's still stuck after this many changes is thrown away.
-const most_changes = 600
+// A draft is thrown away after this many tries in a row that get no further.
+const patience = 60
 
 // A town shows more than `numbers` of its blocks' numbers only if it can't be solved without them.
 pub data Plan { columns: Int, rows: Int, long_blocks: Int = 0, numbers: Int }
@@ -21,25 +21,35 @@ pub fn build(plan: Plan, seed: Int) -> Town {
   }
 }
 
-// Starts from random positions, and moves one unsolved generator at a time. A move is kept unless
+// Starts from random positions, and moves one generator at a time. A move is kept unless
 // it makes deduction stop sooner.
 fn draft(plan: Plan, edit rng: Rng) -> Town? {
   lots = lay_out(plan, edit rng)
   known = Junction { column: rng.below(plan.columns), row: rng.below(plan.rows) }
   var dials = scatter(plan, edit rng)
   var town = try Town.survey(plan.columns, plan.rows, lots, dials, known)
-  var stuck = unsolved(town)
-  for _ in 0..most_changes {
-    junction = rng.choice(stuck) else return with_fewer_numbers(town, plan.numbers, edit rng)
+  var stuck = unsolved(town), tries_left = patience
+  while tries_left > 0 {
+    tries_left -= 1
+    junction = junction_to_move(stuck, town, edit rng)
+      else return with_fewer_numbers(town, plan.numbers, edit rng)
     var moved = dials
     moved[junction] = rng.below(full_turn)
     changed = Town.survey(plan.columns, plan.rows, lots, moved, known) else continue
     if zero_gaps(changed) > changed.wires.size / 20 { continue }
     still_stuck = unsolved(changed)
+    if still_stuck.size < stuck.size { tries_left = patience }
     if still_stuck.size <= stuck.size { (dials, town, stuck) = (moved, changed, still_stuck) }
   }
 
   none
+}
+
+// A corner between two equal dials is ambiguous wherever it's put, so sometimes a neighbor has to
+// move instead.
+fn junction_to_move(stuck: [Junction], town: Town, edit rng: Rng) -> Junction? {
+  junction = try rng.choice(stuck)
+  if rng.below(3) == 0 { rng.choice(town.wires_into(junction))?.from } else { junction }
 }
 
 // A meter that reads 0 leaves nothing to work out, so only large towns have any.
