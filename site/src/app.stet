@@ -8,6 +8,7 @@ import ./atlas { Atlas }
 import ./bench/workbench { Workbench }
 import ./game
 import ./guide/caption { Caption }
+import ./keys
 import ./map/town_map { TownMap }
 import ./rules/walk { outcome }
 import ./toolbar { Toolbar }
@@ -18,7 +19,7 @@ const config = site.Config { base: "./" }
 view Page() {
   var is_atlas_open = false
 
-  <div class="page dark">
+  <div class="page dark" on.keydown={keys.press(event)}>
     <header class="masthead">
       <h1>"Generators " <span>"Out of Step"</span></h1>
       <button class="ghost" on.click={@is_atlas_open = true}>

@@ -19,6 +19,7 @@ live saved = storage.slot("notebook", Notebook {}, on.outside_change: take_up_ot
 pub var place = first_place()
 pub var town = @place.town()
 pub var selection = first_selection(@town)
+pub var cursor = @town.known  // The dial that was selected last, which the arrow keys move from.
 pub var is_marking_maybes = false
 pub var hint: Hint? = none
 var sheet = @saved.value.sheet_for(@place.slug(), @town)
@@ -44,6 +45,7 @@ pub fn open(place: Place) {
   @town = place.town()
   @sheet = @saved.value.sheet_for(place.slug(), @town)
   @selection = first_selection(@town)
+  @cursor = @town.known
   @is_marking_maybes = false
   @hint = none
   @history.clear()
@@ -55,7 +57,10 @@ fn first_selection(town: Town) -> Selection {
   if found is some(index) { :block(index) } else { :dial(town.known) }
 }
 
-pub fn select(selection: Selection) { @selection = selection }
+pub fn select(selection: Selection) {
+  @selection = selection
+  if selection is :dial(junction) { @cursor = junction }
+}
 
 pub fn toggle_maybes() { @is_marking_maybes = not @is_marking_maybes }
 
@@ -80,10 +85,10 @@ pub fn redo_move() { change_marks(marks => @history.redo(edit marks)) }
 
 pub fn ask_for_hint() {
   found = next_hint(@town, @marks) else return
-  @selection = match found.deduction {
+  select(match found.deduction {
     :lead(_, _, :around(index, _)) => :block(index)
     else => :dial(found.deduction.wire().to)
-  }
+  })
 
   if @hint is none { @sheet.hints_given += 1 }
   @hint = found

@@ -34,7 +34,8 @@ pub view Dial(junction: Junction) {
       width="54"
       height="54"
       rx="27"
-      tabindex="0"
+      id="dial-{junction.column}-{junction.row}"
+      tabindex={if junction == game.cursor { 0 } else { -1 }}
       on.activate={game.select(:dial(junction))}
     />
   </g>

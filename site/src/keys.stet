@@ -1,0 +1,90 @@
+// Playing from the keyboard.
+import widgets/shortcuts { Command, Listener }
+import ./game
+import ./rules/grid { Junction }
+import ./rules/moves { meter_click }
+
+table Direction | columns: Int | rows: Int {
+  left          | -1           | 0
+  right         | 1            | 0
+  up            | 0            | -1
+  down          | 0            | 1
+}
+
+type Action =
+  | move(Direction)
+  | point(Direction)
+  | set(hour: Int)
+  | erase
+  | maybe
+  | next_block
+  | hint
+  | undo
+  | redo
+
+// The top row of a keyboard has twelve keys.
+const hour_keys = ["1", "2", "3", "4", "5", "6", "7", "8", "9", "0", "-", "="]
+
+const single_commands: List<Command<Action>> = [
+  Command { id: :next_block, label: "Open the next block beside the dial", keys: "b" },
+  Command { id: :maybe, label: "Mark maybes, or stop", keys: "m" },
+  Command { id: :erase, label: "Erase the dial", keys: "backspace" },
+  Command { id: :hint, label: "Hint", keys: "h" },
+  Command { id: :undo, label: "Undo", keys: "mod+z" },
+  Command { id: :redo, label: "Redo", keys: "mod+shift+z" },
+]
+
+const commands = all_commands()
+
+var listener = Listener()
+
+fn all_commands() -> List<Command<Action>> {
+  var all = single_commands + [Command { id: :erase, label: "Erase the dial", keys: "delete" }]
+  for direction in Direction.all {
+    all.push(Command { id: :move(direction), label: "Move", keys: direction.name })
+    all.push(Command { id: :point(direction), label: "Point", keys: "shift+{direction.name}" })
+  }
+
+  for i, keys in hour_keys { all.push(Command { id: :set(i + 1), label: "Set", keys }) }
+  all
+}
+
+pub fn press(event: KeyEvent) {
+  action = @listener.press(event, commands) else return
+  if event.repeat and action is not :move(_) | :undo | :redo { return }
+  match action {
+    :move(direction) => move_cursor(direction)
+    :point(direction) => point_meter(direction)
+    :set(hour) => if game.selection is :dial(junction) { game.choose(junction, hour % 12) }
+    :erase => if game.selection is :dial(junction) { game.play(:erase_dial(junction)) }
+    :maybe => game.toggle_maybes()
+    :next_block => open_next_block()
+    :hint => game.ask_for_hint()
+    :undo => game.undo_move()
+    :redo => game.redo_move()
+  }
+}
+
+fn beside_cursor(direction: Direction) -> Junction {
+  game.cursor.moved(direction.columns, direction.rows)
+}
+
+fn move_cursor(direction: Direction) {
+  next = beside_cursor(direction)
+  game.select(:dial(if game.town.has(next) { next } else { game.cursor }))
+  Window.focus("dial-{game.cursor.column}-{game.cursor.row}")
+}
+
+fn point_meter(direction: Direction) {
+  wire = game.town.wires_into(beside_cursor(direction)).first_where(it => it.from == game.cursor)
+    else return
+  if meter_click(wire, game.marks) is some(move) { game.play(move) }
+}
+
+fn open_next_block() {
+  beside = List
+    .filled_by(game.town.blocks.size, index => index)
+    .filter(index => game.town.blocks[index].touches(game.cursor))
+  current = beside.find_where(index => game.selection == :block(index)) else -1
+  game.select(:block(beside[(current + 1) % beside.size]))
+}

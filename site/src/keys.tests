@@ -1,0 +1,45 @@
+import test_tabs { BrowserTab, css, open_tab }
+import ./steps { readings }
+
+with test_tabs
+
+fn press_all(tab: BrowserTab, keys: Str) {
+  for key in keys.words() { tab.press(key) }
+}
+
+test "a town is solved from the keyboard, whose cursor stops at the edges" {
+  tab = open_tab("/")
+  press_all(tab, "right 1 right right up 5 down = left 4 left")
+  expect tab.is_focused("Generator A2, not set")
+  tab.press("9")
+  expect tab.is_visible("The lights are on in First Light")
+  press_all(tab, "3 backspace")
+  expect readings(tab) == "12 1 5 9 4 12"
+}
+
+test "keys mark maybes, erase and undo, and leave the known generator alone" {
+  tab = open_tab("/")
+  press_all(tab, "left 3 backspace right m 0 - m down 7")
+  expect readings(tab) == "12 10·11 . . 7 ."
+  tab.press("backspace")
+  expect readings(tab) == "12 10·11 . . . ."
+  tab.press("ctrl+z")
+  expect readings(tab) == "12 10·11 . . 7 ."
+}
+
+test "keys point a meter, and go round the blocks beside a dial" {
+  tab = open_tab("/")
+  press_all(tab, "right shift+left shift+up b b")
+  expect tab.is_visible("Meter A1–B1 reads 1, A1 leads")
+  expect tab.texts(css(".bench h2")) == ["Block B1–C2"]
+  press_all(tab, "5 b")
+  expect tab.texts(css(".bench h2")) == ["Block A1–B2"] and readings(tab) == "12 . . . . ."
+}
+
+test "a number that's held down sets its dial once" {
+  tab = open_tab("/")
+  tab.press("right")
+  tab.key_down("4")
+  tab.key_repeat("4")
+  expect readings(tab) == "12 4 . . . ."
+}
