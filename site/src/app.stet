@@ -28,7 +28,7 @@ view Page() {
     </header>
     <main class="desk" class.lit={game.is_lit}>
       <TownHeading/>
-      <div class="town"><TownMap/></div>
+      <div class="town"><TownMap key={game.place.slug()}/></div>
       <Toolbar/>
       <Caption/>
       <Workbench/>

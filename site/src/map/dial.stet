@@ -3,12 +3,13 @@ import ../game
 import ../rules/grid { Junction }
 import ../rules/phase { Position, numeral }
 import ./geometry { at_junction, on_dial, ticks }
-import ./target { Target }
+import ./grip { Grip }
 
 const face_ticks = ticks(17.5, 20.5)
 
 pub view Dial(junction: Junction) {
-  live position = game.marks.dials.get(junction)
+  var aim: Position? = none
+  live position = if @aim is none { game.marks.dials.get(junction) } else { @aim }
   live is_selected = game.selection == :dial(junction)
 
   <g
@@ -27,24 +28,8 @@ pub view Dial(junction: Junction) {
     } else {
       <Maybes positions={game.marks.maybes_at(junction)}/>
     }
-    <Target
-      label={describe(junction)}
-      x="-27"
-      y="-27"
-      width="54"
-      height="54"
-      rx="27"
-      id="dial-{junction.column}-{junction.row}"
-      tabindex={if junction == game.cursor { 0 } else { -1 }}
-      on.activate={game.select(:dial(junction))}
-    />
+    <Grip junction={junction} aim={edit @aim}/>
   </g>
-}
-
-fn describe(junction: Junction) -> Text {
-  position = game.marks.dials.get(junction) else return "Generator {junction.name()}, not set"
-  state = if junction == game.town.known { "known to be at" } else { "set to" }
-  "Generator {junction.name()}, {state} {numeral(position)}"
 }
 
 view Hand(position: Position) {

@@ -1,12 +1,21 @@
 // Where things are in the drawings, in the units of their viewBoxes.
 import math { tau }
 import ../rules/grid { Junction }
+import ../rules/phase { Position, advance }
 import ../rules/town { Wire }
 
 // The distance between neighboring junctions.
 pub const pitch = 100
 
 pub data Point { x: F64, y: F64 }
+pub Point is vector
+
+pub fn Point.length(self) -> F64 { (@x * @x + @y * @y).sqrt() }
+
+// The position that lies this way from a dial's center.
+pub fn Point.nearest_position(self) -> Position {
+  advance(0, (@x.atan2(-@y) / tau * 12.0).round().to_int_clamped(-6, 6))
+}
 
 pub fn Point.text(self) -> Text { "{@x.to_fixed(2)} {@y.to_fixed(2)}" }
 
