@@ -31,7 +31,7 @@
   --muted-foreground: #a3b1d4;
 }
 
-body { background: radial-gradient(120% 90% at 35% 110%, #17224a, var(--night) 70%) fixed var(--night) }
+body { background: radial-gradient(120% 90% at 35% 110%, #17224a, var(--night) 70%) no-repeat var(--night) }
 
 h2 { font-family: var(--font-heading) }
 

@@ -47,8 +47,10 @@ h1 span { color: var(--lamp); font-style: italic }
 .lit .town::before { opacity: 1; transition: opacity 2.5s }
 
 @media (max-width: 52rem) {
-  .page { height: auto; padding: 0 0.6rem 1rem }
+  .page { height: auto; min-height: 100dvh; align-items: start; padding: 0 0.6rem 1rem }
   .masthead { gap: 0; padding: 0.4rem 0 }
+  .masthead button { padding-inline: 0.6rem }
+  .masthead :global(svg) { display: none }
   h1 { font-size: 1.05rem }
   .desk { grid-template: "heading" "town" "toolbar" "caption" "bench" / minmax(0, 1fr); gap: 0.5rem }
   .heading h2 { font-size: 1.3rem }

@@ -8,6 +8,7 @@ import ./atlas { Atlas }
 import ./bench/workbench { Workbench }
 import ./game
 import ./guide/caption { Caption }
+import ./guide/help { Help }
 import ./keys
 import ./map/town_map { TownMap }
 import ./rules/walk { outcome }
@@ -17,15 +18,8 @@ import ./toolbar { Toolbar }
 const config = site.Config { base: "./" }
 
 view Page() {
-  var is_atlas_open = false
-
   <div class="page dark" on.keydown={keys.press(event)}>
-    <header class="masthead">
-      <h1>"Generators " <span>"Out of Step"</span></h1>
-      <button class="ghost" on.click={@is_atlas_open = true}>
-        <Icon name={icons.map}/>"Towns"
-      </button>
-    </header>
+    <Masthead/>
     <main class="desk" class.lit={game.is_lit}>
       <TownHeading/>
       <div class="town"><TownMap key={game.place.slug()}/></div>
@@ -33,10 +27,24 @@ view Page() {
       <Caption/>
       <Workbench/>
     </main>
-    if @is_atlas_open { <Atlas on.close={@is_atlas_open = false}/> }
     <toasts.ToastList/>
     <tooltips.Tooltips/>
   </div>
+}
+
+view Masthead() {
+  var is_atlas_open = false
+  var is_help_open = false
+
+  <header class="masthead">
+    <h1>"Generators " <span>"Out of Step"</span></h1>
+    <button class="ghost" on.click={@is_atlas_open = true}><Icon name={icons.map}/>"Towns"</button>
+    <button class="ghost" on.click={@is_help_open = true}>
+      <Icon name={icons.book_open}/>"Rules"
+    </button>
+  </header>
+  if @is_atlas_open { <Atlas on.close={@is_atlas_open = false}/> }
+  if @is_help_open { <Help on.close={@is_help_open = false}/> }
 }
 
 view TownHeading() {

@@ -88,3 +88,28 @@ fn open_next_block() {
   current = beside.find_where(index => game.selection == :block(index)) else -1
   game.select(:block(beside[(current + 1) % beside.size]))
 }
+
+pub view KeyList() {
+  <dl class="shortcuts">
+    <div>
+      <dt>"Move between dials"</dt>
+      <dd>
+        for direction in Direction.all { <shortcuts.KeyCaps keys={direction.name}/> }
+      </dd>
+    </div>
+    <div>
+      <dt>"Point the meter on that side"</dt><dd><shortcuts.KeyCaps keys="shift+right"/></dd>
+    </div>
+    <div>
+      <dt>"Set the dial to 1 to 9"</dt>
+      <dd><shortcuts.KeyCaps keys="1"/>"…"<shortcuts.KeyCaps keys="9"/></dd>
+    </div>
+    <div>
+      <dt>"Set it to 10, 11 or 12"</dt>
+      <dd>
+        for keys in hour_keys[9..] { <shortcuts.KeyCaps keys={keys}/> }
+      </dd>
+    </div>
+  </dl>
+  <shortcuts.Sheet commands={single_commands}/>
+}

@@ -68,7 +68,7 @@ view StepButton(leg: Leg, step: Step) {
 }
 
 fn goal(block: Block) -> Text {
-  turns = block.turns else return "Any whole turns, so its steps total a multiple of 12."
+  turns = block.turns else return "No number, so any multiple of 12 will do."
   count = turns.abs().with_noun("turn", "turns")
   winding = if turns > 0 {
     "{count} forward"

@@ -31,7 +31,7 @@ fn arc(walk: Walk, leg: Int, from: Int, step: Int) -> Text {
   "M{points.join("L")}"
 }
 
-pub view Spiral(walk: Walk, is_closed: Bool, is_wrong: Bool) {
+pub view Spiral(walk: Walk, is_closed: Bool = false, is_wrong: Bool = false) {
   live reached = stops(walk)
   live decided = @reached.size - 1
 
