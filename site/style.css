@@ -20,7 +20,7 @@
 }
 
 /* The look's own surfaces, in the same blues. */
-:root, .dark {
+:root:has(.dark), .dark {
   --background: #0a1022;
   --card: #131c36;
   --popover: #131c36;

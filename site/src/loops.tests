@@ -87,11 +87,11 @@ test "the spiral puts each generator at its hour, and offers both ways on" {
   choose_steps(tab, ["A1 to B1: +1", "B1 to B2: +3"])
   expect tab.texts(css(".bead")) == ["?", "?", "A1", "B1", "B2"]
 
-  // B2 is at four o'clock, 22 units out.
-  expect tab.attribute(css(".bead", text: "B2"), "transform") == "translate(19.05 11.00)"
-  expect tab.count(css(".leg[d$='L19.05 11.00']")) == 1
-  expect tab.count(css(".choice[d^='M19.05 11.00']")) == 2
+  // B2 is at four o'clock, 25 units out.
+  expect tab.attribute(css(".bead", text: "B2"), "transform") == "translate(21.65 12.50)"
+  expect tab.count(css(".leg[d$='L21.65 12.50']")) == 1
+  expect tab.count(css(".choice[d^='M21.65 12.50']")) == 2
 
-  // Five steps back from there is eleven o'clock, 27.5 units out.
-  expect tab.count(css(".choice[d$='L-13.75 -23.82']")) == 1
+  // Five steps back from there is eleven o'clock, 29.5 units out.
+  expect tab.count(css(".choice[d$='L-14.75 -25.55']")) == 1
 }

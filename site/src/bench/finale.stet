@@ -4,7 +4,7 @@ import ../game
 import ../travel
 
 pub view Finale() {
-  <div class="finale">
+  <div class="finale" role="status">
     <div class="bulb"><Icon name={icons.lightbulb}/></div>
     <h2>"The lights are on in {game.place.title()}"</h2>
     <p>

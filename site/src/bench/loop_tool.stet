@@ -30,6 +30,9 @@ pub view LoopTool(block: Block) {
       <button class="primary" on.click={game.play(:set_dials(@blank))}>
         "Set {@blank.size.with_noun("dial", "dials")}"
       </button>
+    } else {
+      // This holds the button's place, so that the rows don't move as the loop closes.
+      <button disabled={true}>"Set the dials"</button>
     }
   </div>
 }

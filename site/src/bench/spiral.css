@@ -1,4 +1,4 @@
-.spiral { --trace: var(--pencil); --picture-width: 29vh; --picture-share: 45% }
+.spiral { --trace: var(--pencil); --picture-share: calc(100% - 13rem) }
 .spiral.closed { --trace: var(--lamp) }
 .spiral.wrong { --trace: var(--fault) }
 

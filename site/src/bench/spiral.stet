@@ -3,8 +3,8 @@ import ../map/geometry { on_dial, ticks }
 import ../rules/grid { Junction }
 import ../rules/walk { Walk }
 
-const inner_radius = 11.0
-const outer_radius = 33.0
+const inner_radius = 16.0
+const outer_radius = 34.0
 const spokes = ticks(4.0, 37.0)
 
 // An arc is drawn as this many straight pieces.

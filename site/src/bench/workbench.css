@@ -14,8 +14,11 @@
 
 .bench :global(h2) { margin: 0; font-size: 1.3rem }
 .bench :global(hgroup p) { margin: 0.1rem 0 0; color: var(--faint) }
-.bench :global(.picture) { flex: none; align-self: center; width: min(100%, var(--picture-width, 36vh)); min-width: 9rem }
+.bench :global(.picture) { flex: none; align-self: center; width: min(100%, 36vh); min-width: 9rem }
 .bench :global(.details) { display: grid; gap: 0.7rem }
+
+/* In a short window the spiral gives way, so that the sum stays in view. */
+.bench :global(.spiral) { flex-shrink: 1; min-height: 6rem }
 
 @media (max-width: 52rem) {
   .bench { flex-flow: row wrap; gap: 0.5rem 0.75rem; padding: 0.75rem }

@@ -10,7 +10,7 @@ table advice(place: Place, is_under_way: Bool) -> Str {
   :tour(:candlewick)     | _     => "Round a block marked −1, the steps make one full turn backward, and total −12. Two blocks walk the wire between them in opposite directions, so a + in one is a − in the other."
   :tour(:little_dimming) | _     => "A block with no number is still a loop. Its steps have to come back to the dial that they left, so they total 0, +12 or −12."
   :tour(:long_acre)      | _     => "A long block has six wires, and often closes in several ways. Settle some of its wires from the blocks beside it first."
-  _                      | _     => "Work outward from the golden generator. If a loop closes in more than one way, mark only what's certain, and come back to it. There's one answer, and it needs no guess."
+  _                      | _     => "Start beside the golden generator. If a loop closes in more than one way, mark only what's certain, and try another, even a numbered one that's far off. There's one answer, and it needs no guess."
 }
 
 pub view Caption() {

@@ -7,3 +7,6 @@ li, figcaption { color: var(--faint); font-size: inherit }
 .rules { display: grid; grid-template-columns: repeat(auto-fit, minmax(12rem, 1fr)); gap: 1.25rem }
 figure { display: grid; align-content: start; gap: 0.5rem; margin: 0 }
 figure :global(svg) { width: 10.5rem; margin: auto }
+
+details { border: none }
+details :global(dl) { margin: 0 }

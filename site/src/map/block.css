@@ -3,7 +3,7 @@
 .block.closed { --first-windows: #e2ac55 }
 
 .block.lit {
-  --wall: #6a4650;
+  --wall: #21142e;
   --windows: #ffe08a;
   --first-windows: #fff3c9;
   --delay: calc(0.2s + var(--remoteness) * 0.22s);

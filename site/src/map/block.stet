@@ -45,7 +45,7 @@ pub view CityBlock(block: Block, index: Size) {
       width={@width}
       height={@height}
       rx="7"
-      tabindex="0"
+      is_tab_stop={true}
       on.activate={game.select(:block(index))}
     />
   </g>

@@ -61,7 +61,7 @@ pub view Grip(junction: Junction, edit aim: Position?) {
     height="54"
     rx="27"
     id="dial-{junction.column}-{junction.row}"
-    tabindex={if junction == game.cursor { 0 } else { -1 }}
+    is_tab_stop={junction == game.cursor}
     on.activate={game.select(:dial(junction))}
     on.pointerdown={press(event)}
     on.pointermove={drag(event)}

@@ -39,7 +39,7 @@ pub view Meter(wire: Wire) {
       width="42"
       height="42"
       rx="21"
-      tabindex="-1"
+      is_tab_stop={false}
       on.activate={if meter_click(wire, game.marks) is some(move) { game.play(move) }}
     />
   </g>

@@ -1,9 +1,10 @@
 // An invisible button that lies over a part of the map.
 
-pub view Target(label: Str, on.activate, ...rect) {
+pub view Target(label: Str, is_tab_stop: Bool, on.activate, ...rect) {
   <rect
     class="target"
     role="button"
+    tabindex={if is_tab_stop { 0 } else { -1 }}
     aria-label={label}
     on.click={on.activate()}
     on.keydown.enter={on.activate()}

@@ -10,6 +10,9 @@ import ./meter { Meter }
 const near_margin = 44
 const far_margin = 32
 
+// In pixels to a unit. Without a limit, a small town looks crude on a large screen.
+const largest_scale = 3
+
 pub view TownMap() {
   live width = (game.town.columns - 1) * pitch + near_margin + far_margin
   live height = (game.town.rows - 1) * pitch + near_margin + far_margin
@@ -17,6 +20,7 @@ pub view TownMap() {
   <svg
     class="map"
     viewBox="{-near_margin} {-near_margin} {@width} {@height}"
+    style.max-width="{@width * largest_scale}px"
     role="group"
     aria-label="Town map"
   >
