@@ -1,3 +1,7 @@
+import ../rules/hints { next_hint }
+import ../rules/moves { pencil_in }
+import ../rules/places { Place, Scale }
+import ../rules/walk { outcome }
 import ../rules/samples { dials_of, pair_of_blocks, wire_between }
 
 test "a conflict with a neighbor's dial gives the position and both gaps" {
@@ -26,4 +30,17 @@ test "a block with no number names the dial that its loop has to come back to" {
   expect reason(Hint { deduction, basis }, town)
     == "If C2 led, the steps round block B1–C2 would be −3, ±1, +2, ±4. "
       + "Those can't total a multiple of 12, so they'd never come back to B2's 7."
+}
+
+test "in random towns, every hint can be explained, and following it turns nothing red" {
+  town = Place.random(Scale.all[each(0..4)], each(0..5)).town()
+  var marks = Marks.start(town)
+  while next_hint(town, marks) is some(hint) {
+    expect not reason(hint, town).is_empty()
+    pencil_in(hint.deduction).make(town, edit marks)
+    expect not town.wires.any(wire => marks.is_faulty(wire))
+    expect not town.blocks.any(block => outcome(block, town, marks).is_wrong())
+  }
+
+  expect town.is_solved_by(marks.dials)
 }

@@ -1,5 +1,6 @@
 import ./hints { next_hint }
 import ./phase { Position }
+import ./places { Place, Stop }
 
 type Side = Int where 2 <= it <= 4
 
@@ -75,4 +76,9 @@ test "a town has the size and the long blocks of its plan, and is the same each 
   expect town.blocks.count(block => block.wires.size == 6) == 2
   expect town.blocks.any(block => block.turns is none)
   expect town == build(plan, 7) and town != build(plan, 8)
+}
+
+test "the same search finds one answer to each town of the tour" {
+  set_time_limit(120s)
+  expect every_answer(Place.tour(Stop.all[each(0..12)]).town(), []).size == 1
 }
