@@ -1,4 +1,4 @@
-import test_tabs { css, open_tab }
+import test_tabs { css, open_blank_tab, open_tab }
 import ./steps { block, dial, first_answer, has_class, readings, set_dials, touch, wire }
 
 with test_tabs
@@ -69,4 +69,14 @@ test "starting over can be undone, and undoing redone" {
   expect readings(tab) == "12 1 5 9 4 ."
   tab.click("Redo")
   expect readings(tab) == "12 1 5 9 4 12"
+}
+
+test "numerals and maybes sit where a clock has them, and answer to a finger" {
+  tab = open_blank_tab()
+  tab.add_touch_screen()
+  tab.visit("/")
+  for target in ["Generator B1, not set", "Maybe", "Position 3"] { tab.tap(target) }
+  expect tab.attribute(css("{dial("B1")} .maybe"), "cx") == "18"
+  (twelve, three) = (tab.bounding_box("Position 12"), tab.bounding_box("Position 3"))
+  expect three.x > twelve.x and three.y > twelve.y
 }

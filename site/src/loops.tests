@@ -95,3 +95,10 @@ test "the spiral puts each generator at its hour, and offers both ways on" {
   // Five steps back from there is eleven o'clock, 29.5 units out.
   expect tab.count(css(".choice[d$='L-14.75 -25.55']")) == 1
 }
+
+test "the spiral starts at the hour of the dial that the walk sets out from" {
+  tab = open_tab("/?town=2")
+
+  // A2 is known to be at two o'clock, and the spiral starts 16 units out.
+  expect tab.attribute(css(".bead", text: "A2"), "transform") == "translate(13.86 -8.00)"
+}
