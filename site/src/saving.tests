@@ -13,6 +13,20 @@ test "dials, maybes and arrows are still there after a reload" {
   expect readings(tab) == "12 1 . 3·9 . ." and tab.is_visible("Meter C1–C2 reads 5, C2 leads")
 }
 
+test "a sheet that the first release saved opens on the same town, with the same marks" {
+  saved =
+    `{"sheets":{"city-7":{"marks":{"dials":[[{"column":4,"row":4},4],[{"column":4,"row":3},9]],`
+      + `"arrows":[{"from":{"column":3,"row":3},"to":{"column":4,"row":3},"gap":3}],`
+      + `"maybes":[[{"column":3,"row":3},3]]},"hints_given":2}},"lit":["11"]}`
+  open_tab("/").store(:local, "notebook", saved)
+  tab = open_tab("/")
+  expect tab.is_visible("Lampmouth") and readings(tab).ends_with(". 3 9 . . . . 4")
+  expect tab.is_visible("Meter D4–E4 reads 3, E4 leads")
+    and tab.is_visible("1 of 38 meters matched")
+  tab.click("Towns")
+  expect tab.is_visible("Port Ampère, lit")
+}
+
 test "hints are counted across reloads, and asking twice counts once" {
   tab = open_tab("/")
   tab.click("Hint")

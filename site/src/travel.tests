@@ -1,6 +1,8 @@
 import test_tabs { css, open_tab, wait }
 import time
-import ./steps { block, first_answer, readings, set_dials, touch }
+import ./rules/phase { numeral }
+import ./rules/samples { town_named }
+import ./steps { block, dial, first_answer, readings, set_dials, touch, wire }
 
 with test_tabs
 
@@ -46,6 +48,19 @@ test "a random town's address gives a friend the same town" {
   friend = open_tab(tab.address(), browser: "friend")
   expect tab.address().starts_with("/?town=village-") and tab.count(css(".dial")) == 9
   expect friend.texts(css(".map text")) == tab.texts(css(".map text"))
+}
+
+// The pinned towns are made by native code, and a player's by the page's JavaScript.
+test "a link draws the very town that's pinned" {
+  slug = each("11", "2027-01-08", "village-0", "borough-23084", "city-7", "capital-99999")
+  (town, tab) = (town_named(slug), open_tab("/?town={slug}"))
+  expect tab.texts(css("{dial(town.known.name())}.known")) == ["{numeral(town.known_position)}"]
+  expect tab.count(css(".wire")) == town.wires.size and tab.count(css(".block")) == town.blocks.size
+  for it in town.wires { expect tab.texts(css(wire(it.name()))) == ["{it.gap}"] }
+  for it in town.blocks {
+    shown = tab.texts(css("{block(it.lot.name())} .turns")).join("")
+    expect shown.replace("−", "-").to_int() == it.turns
+  }
 }
 
 test "today's town is another one tomorrow" {

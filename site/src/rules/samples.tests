@@ -1,5 +1,6 @@
 // Small towns that were worked out by hand, for the other tests to share.
 import ./grid { Junction, Lot }
+import ./places { Place }
 import ./town { Dials, Town, Wire }
 
 pub fn at(name: Str) -> Junction {
@@ -39,4 +40,8 @@ pub fn pair_of_blocks() -> Town {
 pub fn wire_between(town: Town, from: Str, to: Str) -> Wire {
   town.wires_into(at(to)).first_where(wire => wire.from == at(from))
     else panic("there's no such wire")
+}
+
+pub fn town_named(slug: Str) -> Town {
+  Place.from_slug(slug)?.town() else panic("that slug names no town")
 }
