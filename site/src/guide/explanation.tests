@@ -2,7 +2,8 @@ import ../rules/hints { next_hint }
 import ../rules/moves { pencil_in }
 import ../rules/places { Place, Scale }
 import ../rules/walk { outcome }
-import ../rules/samples { dials_of, pair_of_blocks, wire_between }
+import ../rules/samples { dials_of, pair_of_blocks, scribbles, wire_between }
+import ./reader { Argument, Reader }
 
 test "a conflict with a neighbor's dial gives the position and both gaps" {
   town = pair_of_blocks()
@@ -43,4 +44,49 @@ test "in random towns, every hint can be explained, and following it turns nothi
   }
 
   expect town.is_solved_by(marks.dials)
+}
+
+test "the reader refuses a figure that isn't the map's, and a conflict that isn't one" {
+  reader = Reader { town: pair_of_blocks(), marks: Marks { dials: dials_of("12 4 ? / ? ? 3") } }
+  by_dial =
+    "C1 leads B1. If B1 led, C1 would be at 3. That's 0 from C2's 3, but their meter reads 2."
+  by_loop = "B2 leads B1. If B1 led, the steps round block A1–B2 would be +4, −3, ±3, ±2. "
+    + "Those can't total +12."
+  expect reader.accept(by_dial) == :next_dial and reader.accept(by_loop) == :numbered_loop(4)
+  for (right, wrong) in [("at 3", "at 5"), ("0 from", "1 from"), ("'s 3", "'s 4"), ("s 2", "s 1")] {
+    expect reader.accept(by_dial.replace(right, wrong)) is none
+  }
+
+  for (right, wrong) in [("+4", "−4"), ("±3, ±2", "±2, ±3"), ("±2", "+2"), ("+12", "−12")] {
+    expect reader.accept(by_loop.replace(right, wrong)) is none
+  }
+
+  no_conflict = by_loop.replace("B2 leads B1. If B1", "B1 leads B2. If B2").replace("−3", "+3")
+  expect reader.accept(no_conflict) is none
+}
+
+test "every hint's words are true to the map and make their case, whatever was marked on it" {
+  set_time_limit(120s)
+  var seen = Set<Argument>()
+  for seed in 0..80 {
+    town = Place.random(Scale.all[seed % 4], seed).town()
+    var marks = if seed < 20 {
+      Marks.start(town)
+    } else {
+      scribbles(town, seed, mistakes: seed % 7)
+    }
+
+    while next_hint(town, marks) is some(hint) {
+      words = "{conclusion(hint.deduction)} {reason(hint, town)}"
+      seen.add(Reader { town, marks }.accept(words) else panic("with seed {seed}: {words}"))
+      pencil_in(hint.deduction).make(town, edit marks)
+    }
+
+    expect town.is_solved_by(marks.dials)
+  }
+
+  expect seen == Set.of([
+    Argument.no_gap, :ahead, :behind, :own_dials, :next_dial,
+    :numbered_loop(4), :numbered_loop(6), :blank_loop(4), :blank_loop(6),
+  ])
 }

@@ -1,6 +1,9 @@
-// Small towns that were worked out by hand, for the other tests to share.
+// Towns and marks for the other tests to share. The small ones were worked out by hand.
+import random
 import ./grid { Junction, Lot }
+import ./marks { Marks }
 import ./places { Place }
+import ./solver { solve }
 import ./town { Dials, Town, Wire }
 
 pub fn at(name: Str) -> Junction {
@@ -44,4 +47,21 @@ pub fn wire_between(town: Town, from: Str, to: Str) -> Wire {
 
 pub fn town_named(slug: Str) -> Town {
   Place.from_slug(slug)?.town() else panic("that slug names no town")
+}
+
+// Some of the right dials and arrows, chosen by the seed, and then a few that are made up.
+pub fn scribbles(town: Town, seed: Int, mistakes: Int = 0) -> Marks {
+  (answer, junctions) = (solve(town).dials, town.junctions().filter(it => it != town.known))
+  var rng = random.new(seed), marks = Marks.start(town)
+  for junction in rng.sample(junctions, rng.below(junctions.size)) {
+    marks.dials[junction] = answer[junction]
+  }
+
+  for wire in rng.sample(town.wires, rng.below(town.wires.size)) {
+    marks.draw_arrow(wire, wire.step_in(answer))
+  }
+
+  for junction in rng.sample(junctions, mistakes) { marks.dials[junction] = rng.below(12) }
+  for wire in rng.sample(town.wires, mistakes) { marks.draw_arrow(wire, -wire.step_in(answer)) }
+  marks
 }
