@@ -1,4 +1,4 @@
-import ./samples { dials_of, pair_of_blocks }
+import ./samples { at, dials_of, pair_of_blocks, wire_between }
 
 test "a full notebook drops the town that was played longest ago, but remembers that it was lit" {
   var notebook = Notebook {}
@@ -13,4 +13,21 @@ test "a sheet that doesn't suit its town is mended" {
   var notebook = Notebook {}
   notebook.write("1", Sheet { marks: Marks { dials: dials_of("5 4 ? 9") } }, false)
   expect notebook.sheet_for("1", pair_of_blocks()).marks.dials == dials_of("12 4")
+}
+
+test "a saved arrow is kept only if it's on one of the town's wires, with that wire's gap" {
+  town = pair_of_blocks()
+  real = [wire_between(town, "A1", "B1"), wire_between(town, "C2", "C1")]
+  diagonal = Wire { from: at("A1"), to: at("B2"), gap: 5 }
+  misread = Wire { from: at("B1"), to: at("B2"), gap: 4 }
+  var notebook = Notebook {}
+  notebook.write("1", Sheet { marks: Marks { arrows: Set.of(real + [diagonal, misread]) } }, false)
+  expect notebook.sheet_for("1", town).marks.arrows == Set.of(real)
+}
+
+test "a saved maybe is kept only if its generator is in the town" {
+  var marks = Marks {}, notebook = Notebook {}
+  for name in ["C2", "D2"] { marks.toggle_maybe(at(name), 3) }
+  notebook.write("1", Sheet { marks }, false)
+  expect notebook.sheet_for("1", pair_of_blocks()).marks.maybes.keys() == [(at("C2"), 3)]
 }
