@@ -147,7 +147,10 @@ fn Reader.meter(self, a: Str, b: Str) -> Int? {
 // The step that a meter points out, whether by an arrow or by its two dials.
 fn Reader.step(self, from: Str, to: Str) -> Int? {
   gap = try @meter(from, to)
-  if gap == 0 or @marks.arrows.keys().any(it => it.from == at(from) and it.to == at(to)) { return gap }
+  if gap == 0 or @marks.arrows.keys().any(it => it.from == at(from) and it.to == at(to)) {
+    return gap
+  }
+
   if @marks.arrows.keys().any(it => it.from == at(to) and it.to == at(from)) { return -gap }
   step = shorter_way(try @hour(from), try @hour(to))
   if step.abs() == gap { step } else { none }

@@ -2,7 +2,7 @@
 import time { Date }
 import ./planner { Plan }
 import ./solver { has_one_answer, needs_no_guess }
-import ./grid { Lot }
+import ./grid
 import ./town { Dials, Town }
 
 pub table Stop | title: Str | columns: Int | rows: Int | long_blocks: Int | numbers: Int
@@ -64,7 +64,7 @@ fn made_up_name(seed: Int) -> Text {
 fn seed_of(date: Date) -> Int { (date.year * 100 + date.month) * 100 + date.day }
 
 pub fn Place.town(self) -> Town {
-  claim has_one_answer(result)
+  claim result.is_well_laid_out() and has_one_answer(result)
 
   match self {
     :tour(stop) => if stop.seed is some(seed) {
@@ -82,7 +82,7 @@ fn first_town() -> Town {
   junctions = grid.junctions(3, 2)
   var dials = Dials()
   for i, position in [0, 1, 5, 9, 4, 0] { dials[junctions[i]] = position }
-  lots = junctions[..2].map(top_left => Lot { top_left })
+  lots = grid.square_lots(3, 2)
   if Town.survey(3, 2, lots, dials, junctions[0]) is some(town) and needs_no_guess(town) {
     return town
   }

@@ -1,6 +1,6 @@
 import ./hints { next_hint }
 import ./marks { Marks }
-import ./samples { dials_of }
+import ./samples { dials_of, town_named }
 
 test "a place reads back from its slug" (stop: Stop, scale: Scale, seed: Seed) {
   expect Place.from_slug(Place.tour(stop).slug()) == :tour(stop)
@@ -33,4 +33,13 @@ test "the tour's towns are the ones that players have saved" {
     Stop.all.map(stop => Place.tour(stop).town().wires[..7].map(wire => "{wire.gap}").join(""))
   expect first_meters.join(" ")
     == "1353454 4125232 4433332 5331243 2455343 5125432 5511243 2154442 5355432 4552452 2343441 4341243"
+}
+
+test "a random town has its scale's size and long blocks, and one meter on each street" {
+  (name, columns, rows, long_blocks) =
+    each(("village", 3, 3, 0), ("borough", 4, 4, 1), ("city", 5, 5, 2), ("capital", 6, 5, 3))
+  town = town_named("{name}-{each(100..110)}")
+  expect town.columns == columns and town.rows == rows
+  expect town.blocks.count(block => block.wires.size == 6) == long_blocks
+  expect town.wires.size == 2 * columns * rows - columns - rows - long_blocks
 }

@@ -1,6 +1,6 @@
 // Makes up towns. The same plan and seed always give the same town.
 import random { Rng }
-import ./grid { Junction, Lot }
+import ./grid { Junction, Lot, cover_exactly }
 import ./marks { Marks }
 import ./phase { full_turn }
 import ./solver { deductions, has_one_answer, needs_no_guess, solve }
@@ -11,9 +11,10 @@ const patience = 60
 
 // A town shows more than `numbers` of its blocks' numbers only if it can't be solved without them.
 pub data Plan { columns: Int, rows: Int, long_blocks: Int = 0, numbers: Int }
+  where columns >= 2 and rows >= 2
 
 pub fn build(plan: Plan, seed: Int) -> Town {
-  claim has_one_answer(result)
+  claim result.is_well_laid_out() and has_one_answer(result)
 
   var rng = random.new(seed)
   loop {
@@ -24,12 +25,16 @@ pub fn build(plan: Plan, seed: Int) -> Town {
 // Starts from random positions, and moves one generator at a time. A move is kept unless
 // it makes deduction stop sooner.
 fn draft(plan: Plan, edit rng: Rng) -> Town? {
+  claim if result is some(town) { town.is_well_laid_out() }
+
   lots = lay_out(plan, edit rng)
   known = Junction { column: rng.below(plan.columns), row: rng.below(plan.rows) }
   var dials = scatter(plan, edit rng)
   var town = try Town.survey(plan.columns, plan.rows, lots, dials, known)
   var stuck = unsolved(town), tries_left = patience
   while tries_left > 0 {
+    invariant town.is_well_laid_out()
+
     tries_left -= 1
     junction = junction_to_move(stuck, town, edit rng)
       else return with_fewer_numbers(town, plan.numbers, edit rng)
@@ -56,18 +61,34 @@ fn junction_to_move(stuck: [Junction], town: Town, edit rng: Rng) -> Junction? {
 fn zero_gaps(town: Town) -> Int { town.wires.count(wire => wire.gap == 0) }
 
 fn lay_out(plan: Plan, edit rng: Rng) -> List<Lot> {
-  var lots = grid.junctions(plan.columns - 1, plan.rows - 1).map(top_left => Lot { top_left })
+  claim cover_exactly(result, plan.columns, plan.rows)
+
+  var lots = grid.square_lots(plan.columns, plan.rows)
   fewest = lots.size - plan.long_blocks
   for lot in rng.sample(lots, lots.size) {
+    invariant cover_exactly(lots, plan.columns, plan.rows)
+
     (right, down) = if rng.below(2) == 0 { (1, 0) } else { (0, 1) }
     beside = Lot { top_left: lot.top_left.moved(right, down) }
     if lots.size > fewest and lots.has(beside) and lots.find(lot) is some(index) {
+      proof without_a_lot(lots, beside)
+      prove beside.covers(beside.top_left) and lots.count(other => other == beside) == 1
       lots[index] = Lot { ..lot, width: 1 + right, height: 1 + down }
+      prove lots.count(other => other == beside) == 1
+      proof without_a_lot(lots, beside)
       lots.retain(other => other != beside)
     }
   }
 
   lots
+}
+
+proof fn without_a_lot(lots: [Lot], gone: Lot) {
+  claim every square: Junction {
+    lots.filter(lot => lot != gone).count(lot => lot.covers(square))
+      == lots.count(lot => lot.covers(square))
+        - if gone.covers(square) { lots.count(lot => lot == gone) } else { 0 }
+  }
 }
 
 // Random positions, in which neighbors are from one to five steps apart.
@@ -93,9 +114,14 @@ fn unsolved(town: Town) -> List<Junction> {
 }
 
 fn with_fewer_numbers(take town: Town, wanted: Int, edit rng: Rng) -> Town {
+  proved require town.is_well_laid_out()
+  claim result.is_well_laid_out() and result.wires == old town.wires
+
   var order = List.filled_by(town.blocks.size, index => index)
   rng.shuffle(edit order)
   for index in order {
+    invariant town.is_well_laid_out() and town.wires == old town.wires
+
     if town.blocks.count(block => block.turns is not none) <= wanted { break }
     turns = town.blocks[index].turns.take()
     if not unsolved(town).is_empty() { town.blocks[index].turns = turns }

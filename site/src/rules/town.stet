@@ -1,5 +1,5 @@
 // A town is the puzzle as a player sees it. It has the clues, and doesn't keep the answer.
-import ./grid { Junction, Lot }
+import ./grid { Junction, Lot, cover_exactly }
 import ./phase { Gap, Position, Step, distance, full_turn, step_between }
 
 // The positions of some or all of the generators.
@@ -45,6 +45,19 @@ pub fn Block.fits(self, dials: Dials) -> Bool {
 
 pub fn Block.touches(self, junction: Junction) -> Bool { @wires.any(wire => wire.from == junction) }
 
+// Whether the wires go once round the lot, clockwise, by way of each of its junctions.
+pub spec fn Block.rings_its_lot(self) -> Bool {
+  @wires.size == 2 * (@lot.width + @lot.height)
+    and (every wire in @wires { @lot.has_side(wire.from, wire.to) })
+    and (every i in 1..@wires.size { @wires[i - 1].to == @wires[i].from })
+    and @wires[@wires.size - 1].to == @wires[0].from
+    and (every junction: Junction {
+      if @lot.touches(junction) {
+        any wire in @wires { wire.from == junction }
+      }
+    })
+}
+
 pub fn total_steps(wires: [Wire], dials: Dials) -> Int {
   wires.sum(wire => Int(wire.step_in(dials)))
 }
@@ -77,23 +90,107 @@ pub data Town {
   known_position: Position,
 }
 
+// Whether the blocks fill the town, and its wires are just the ones round them.
+pub spec fn Town.is_well_laid_out(self) -> Bool {
+  @columns >= 2
+    and @rows >= 2
+    and @has(@known)
+    and cover_exactly(@blocks.map(block => block.lot), @columns, @rows)
+    and (every block in @blocks { block.rings_its_lot() })
+    and are_wires_of(@blocks, @wires)
+}
+
+spec fn are_wires_of(blocks: [Block], wires: [Wire]) -> Bool {
+  (every block in blocks {
+    every wire in block.wires { wires.has(in_reading_order(wire)) }
+  })
+    and (every wire in wires {
+      any block in blocks {
+        any side in block.wires { in_reading_order(side) == wire }
+      }
+    })
+}
+
+// Every generator is on a wire, and no wire leaves the town.
+pub proof fn every_junction_is_wired(town: Town, junction: Junction) {
+  require town.is_well_laid_out()
+  claim town.has(junction) == any wire in town.wires { wire.touches(junction) }
+
+  if town.has(junction) {
+    square = Junction {
+      column: min(junction.column, town.columns - 2),
+      row: min(junction.row, town.rows - 2),
+    }
+
+    prove town.blocks.map(block => block.lot).count(lot => lot.covers(square)) == 1
+    prove any block in town.blocks { block.lot.covers(square) and block.lot.touches(junction) }
+  } else {
+    prove every block in town.blocks { not block.lot.touches(junction) } by {
+      lot_is_within(town.blocks.map(it => it.lot), town.columns, town.rows, block.lot, junction)
+    }
+  }
+}
+
+proof fn lot_is_within(lots: [Lot], columns: Int, rows: Int, lot: Lot, junction: Junction) {
+  require cover_exactly(lots, columns, rows) and lots.has(lot)
+  claim if lot.touches(junction) { junction.is_within(columns, rows) }
+
+  square = Junction {
+    column: max(junction.column - 1, lot.top_left.column),
+    row: max(junction.row - 1, lot.top_left.row),
+  }
+
+  prove if lot.touches(junction) {
+    lot.covers(square) and lots.count(it => it.covers(square)) > 0
+  }
+}
+
 // Reads the meters and counts every block's turns, in a town whose generators stand at `dials`.
 // There's no such town if a wire would have the gap of six.
 pub fn Town.survey(columns: Int, rows: Int, lots: [Lot], dials: Dials, known: Junction) -> Town? {
+  claim if result is some(town) {
+    town.columns == columns
+      and town.rows == rows
+      and town.known == known
+      and town.blocks.map(block => block.lot) == lots
+      and (every block in town.blocks { block.rings_its_lot() })
+      and are_wires_of(town.blocks, town.wires)
+  }
+
   var blocks = List<Block>(), wires = Set<Wire>()
-  for lot in lots {
+  for done, lot in lots {
+    invariant blocks.map(block => block.lot) == lots[..done]
+    invariant every block in blocks { block.rings_its_lot() }
+    invariant are_wires_of(blocks, wires.keys())
+
     block = try survey_block(lot, dials)
-    for wire in block.wires { wires.add(in_reading_order(wire)) }
+    add_wires(block, edit wires)
     blocks.push(block)
   }
 
   Town { columns, rows, wires: wires.keys(), blocks, known, known_position: try dials.get(known) }
 }
 
+fn add_wires(block: Block, edit wires: Set<Wire>) {
+  claim every wire: Wire {
+    wires.has(wire)
+      == ((old wires).has(wire) or any side in block.wires { in_reading_order(side) == wire })
+  }
+
+  for side in block.wires { wires.add(in_reading_order(side)) }
+}
+
 fn survey_block(lot: Lot, dials: Dials) -> Block? {
+  claim if result is some(block) { block.lot == lot and block.rings_its_lot() }
+
   edge = lot.edge()
   var wires = List<Wire>()
   for i, from in edge {
+    invariant wires.size == i
+    invariant every k, wire in wires {
+      wire.from == edge[k] and wire.to == edge[(k + 1) % edge.size]
+    }
+
     to = edge[(i + 1) % edge.size]
     gap = try Gap.of(distance(try dials.get(from), try dials.get(to)))
     wires.push(Wire { from, to, gap })
