@@ -1,8 +1,9 @@
 // The towns that a player can visit: a tour of twelve, one for each day, and endless others.
 import time { Date }
-import ./planner { Plan }
-import ./solver { has_one_answer, needs_no_guess }
+import ./fairness { is_fair, one_answer_is_fair }
 import ./grid
+import ./planner { Plan, has_few_zeros }
+import ./solver { needs_no_guess }
 import ./town { Dials, Town }
 
 pub table Stop | title: Str | columns: Int | rows: Int | long_blocks: Int | numbers: Int
@@ -64,7 +65,7 @@ fn made_up_name(seed: Int) -> Text {
 fn seed_of(date: Date) -> Int { (date.year * 100 + date.month) * 100 + date.day }
 
 pub fn Place.town(self) -> Town {
-  claim result.is_well_laid_out() and has_one_answer(result)
+  claim is_fair(result)
 
   match self {
     :tour(stop) => if stop.seed is some(seed) {
@@ -79,11 +80,16 @@ pub fn Place.town(self) -> Town {
 
 // This one is laid out by hand, since its lesson goes through it block by block.
 fn first_town() -> Town {
+  claim is_fair(result)
+
   junctions = grid.junctions(3, 2)
   var dials = Dials()
   for i, position in [0, 1, 5, 9, 4, 0] { dials[junctions[i]] = position }
   lots = grid.square_lots(3, 2)
-  if Town.survey(3, 2, lots, dials, junctions[0]) is some(town) and needs_no_guess(town) {
+  if Town.survey(3, 2, lots, dials, junctions[0]) is some(town)
+      and has_few_zeros(town)
+      and needs_no_guess(town) {
+    proof one_answer_is_fair(town)
     return town
   }
 

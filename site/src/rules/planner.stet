@@ -1,9 +1,10 @@
 // Makes up towns. The same plan and seed always give the same town.
 import random { Rng }
+import ./fairness { is_fair, one_answer_is_fair }
 import ./grid { Junction, Lot, cover_exactly }
 import ./marks { Marks }
 import ./phase { full_turn }
-import ./solver { deductions, has_one_answer, needs_no_guess, solve }
+import ./solver { deductions, needs_no_guess, solve }
 import ./town { Dials, Town }
 
 // A draft is thrown away after this many tries in a row that get no further.
@@ -14,34 +15,36 @@ pub data Plan { columns: Int, rows: Int, long_blocks: Int = 0, numbers: Int }
   where columns >= 2 and rows >= 2
 
 pub fn build(plan: Plan, seed: Int) -> Town {
-  claim result.is_well_laid_out() and has_one_answer(result)
+  claim is_fair(result)
 
   var rng = random.new(seed)
   loop {
-    if draft(plan, edit rng) is some(town) and needs_no_guess(town) { return town }
+    if draft(plan, edit rng) is some(town) and needs_no_guess(town) {
+      proof one_answer_is_fair(town)
+      return town
+    }
   }
 }
 
 // Starts from random positions, and moves one generator at a time. A move is kept unless
 // it makes deduction stop sooner.
 fn draft(plan: Plan, edit rng: Rng) -> Town? {
-  claim if result is some(town) { town.is_well_laid_out() }
+  claim if result is some(town) { town.is_well_laid_out() and has_few_zeros(town) }
 
   lots = lay_out(plan, edit rng)
   known = Junction { column: rng.below(plan.columns), row: rng.below(plan.rows) }
   var dials = scatter(plan, edit rng)
-  var town = try Town.survey(plan.columns, plan.rows, lots, dials, known)
+  var town = try survey(plan, lots, dials, known)
   var stuck = unsolved(town), tries_left = patience
   while tries_left > 0 {
-    invariant town.is_well_laid_out()
+    invariant town.is_well_laid_out() and has_few_zeros(town)
 
     tries_left -= 1
     junction = junction_to_move(stuck, town, edit rng)
       else return with_fewer_numbers(town, plan.numbers, edit rng)
     var moved = dials
     moved[junction] = rng.below(full_turn)
-    changed = Town.survey(plan.columns, plan.rows, lots, moved, known) else continue
-    if zero_gaps(changed) > changed.wires.size / 20 { continue }
+    changed = survey(plan, lots, moved, known) else continue
     still_stuck = unsolved(changed)
     if still_stuck.size < stuck.size { tries_left = patience }
     if still_stuck.size <= stuck.size { (dials, town, stuck) = (moved, changed, still_stuck) }
@@ -57,8 +60,15 @@ fn junction_to_move(stuck: [Junction], town: Town, edit rng: Rng) -> Junction? {
   if rng.below(3) == 0 { rng.choice(town.wires_into(junction))?.from } else { junction }
 }
 
+fn survey(plan: Plan, lots: [Lot], dials: Dials, known: Junction) -> Town? {
+  town = try Town.survey(plan.columns, plan.rows, lots, dials, known)
+  if has_few_zeros(town) { town } else { none }
+}
+
 // A meter that reads 0 leaves nothing to work out, so only large towns have any.
-fn zero_gaps(town: Town) -> Int { town.wires.count(wire => wire.gap == 0) }
+pub fn has_few_zeros(town: Town) -> Bool {
+  town.wires.count(wire => wire.gap == 0) <= town.wires.size / 20
+}
 
 fn lay_out(plan: Plan, edit rng: Rng) -> List<Lot> {
   claim cover_exactly(result, plan.columns, plan.rows)
