@@ -55,3 +55,10 @@ test "hints alone light the first town" {
 
   expect readings(tab) == "12 1 5 9 4 12" and tab.is_disabled("Hint")
 }
+
+test "with no turn beside it, a town opens at its known generator, and a hint counts along a 0" {
+  tab = open_tab("/?town=borough-23084")
+  expect tab.texts(css(".bench h2")) == ["Generator A4"]
+  tab.click("Hint")
+  expect hint_text(tab) == "A3 is at 5. Its meter shows no gap from A4's 5."
+}

@@ -43,3 +43,20 @@ test "a random town has its scale's size and long blocks, and one meter on each 
   expect town.blocks.count(block => block.wires.size == 6) == long_blocks
   expect town.wires.size == 2 * columns * rows - columns - rows - long_blocks
 }
+
+fn has_a_turn_beside_the_known(town: Town) -> Bool {
+  town.blocks.any(block => block.touches(town.known) and (block.turns else 0) != 0)
+}
+
+test "the known generator is beside a block that shows a turn, or else on a meter of 0" {
+  town = Place.random(Scale.all[each(0..4)], each(0..20)).town()
+  expect has_a_turn_beside_the_known(town) or town.wires_into(town.known).any(it => it.gap == 0)
+}
+
+test "a town with no turn beside its known generator still needs no guess" {
+  town = town_named(each("borough-23084", "capital-48889"))
+  expect not has_a_turn_beside_the_known(town)
+  var marks = Marks.start(town)
+  while next_hint(town, marks) is some(hint) { hint.deduction.write_on(edit marks) }
+  expect town.is_solved_by(marks.dials)
+}

@@ -114,8 +114,10 @@ fn scatter(plan: Plan, edit rng: Rng) -> Dials {
   dials
 }
 
-// The generators that deduction doesn't reach. A player starts at the known generator, so a town
-// that can't be started there counts as wholly unsolved.
+// The generators that deduction doesn't reach. A town counts as wholly unsolved unless one of its
+// first deductions is about a wire at the known generator. That usually comes from a block beside
+// it that shows a turn. But counting along a meter of 0 will do, and then the first lead may have
+// to be found elsewhere.
 fn unsolved(town: Town) -> List<Junction> {
   start = Marks.start(town)
   can_start = deductions(town, start).any(it => it.wire().touches(town.known))
