@@ -1,14 +1,13 @@
 // The game in progress.
 import router
 import storage
-import extra/undo { History }
 import ./rules/grid { Junction }
-import ./rules/hints { Hint, next_hint }
 import ./rules/marks { Marks }
 import ./rules/moves { Move, pencil_in }
 import ./rules/notebook { Notebook }
 import ./rules/phase { Position }
 import ./rules/places { Place }
+import ./rules/session { Session }
 import ./rules/town { Town }
 
 // What's open on the workbench.
@@ -16,21 +15,21 @@ pub type Selection = dial(Junction) | block(index: Size)
 
 live saved = storage.slot("notebook", Notebook {}, on.outside_change: take_up_other_tabs_work())
 
-pub var place = first_place()
-pub var town = @place.town()
+var current = Session.open(first_place(), @saved.value)
+
+pub live place = @current.board.place
+pub live town = @current.board.town.value
+pub live marks = @current.board.marks
+pub live hint = @current.hint
+pub live hints_given = @current.hints_given
+pub live is_lit = @town.is_solved_by(@marks.dials)
+pub live is_untouched = @marks == Marks.start(@town)
+pub live can_undo = @current.can_undo()
+pub live can_redo = @current.can_redo()
+
 pub var selection = first_selection(@town)
 pub var cursor = @town.known  // The dial that was selected last, which the arrow keys move from.
 pub var is_marking_maybes = false
-pub var hint: Hint? = none
-var sheet = @saved.value.sheet_for(@place.slug(), @town)
-var history = History<Marks>.new()
-
-pub live marks = @sheet.marks
-pub live hints_given = @sheet.hints_given
-pub live is_lit = @town.is_solved_by(@marks.dials)
-pub live is_untouched = @marks == Marks.start(@town)
-pub live can_undo = @history.can_undo()
-pub live can_redo = @history.can_redo()
 
 pub fn has_lit(place: Place) -> Bool { @saved.value.lit.has(place.slug()) }
 
@@ -41,14 +40,10 @@ fn first_place() -> Place {
 
 pub fn open(place: Place) {
   if place == @place { return }
-  @place = place
-  @town = place.town()
-  @sheet = @saved.value.sheet_for(place.slug(), @town)
+  @current = Session.open(place, @saved.value)
   @selection = first_selection(@town)
   @cursor = @town.known
   @is_marking_maybes = false
-  @hint = none
-  @history.clear()
 }
 
 // Most towns are started from a block that shows a turn, beside the known generator. If a meter of
@@ -66,7 +61,7 @@ pub fn select(selection: Selection) {
 pub fn toggle_maybes() { @is_marking_maybes = not @is_marking_maybes }
 
 pub fn play(move: Move) {
-  change_marks(marks => @history.change(edit marks, it => move.make(@town, edit it)))
+  if @current.play(move) { save() }
 }
 
 // Choosing the position that a dial is already at takes it back.
@@ -80,47 +75,30 @@ pub fn choose(junction: Junction, position: Position) {
   }
 }
 
-pub fn undo_move() { change_marks(marks => @history.undo(edit marks)) }
+pub fn undo_move() {
+  if @current.undo() { save() }
+}
 
-pub fn redo_move() { change_marks(marks => @history.redo(edit marks)) }
+pub fn redo_move() {
+  if @current.redo() { save() }
+}
 
 pub fn ask_for_hint() {
-  found = next_hint(@town, @marks) else return
+  if @current.ask_for_hint() { save() }
+  found = @hint else return
   select(match found.deduction {
     :lead(_, _, :around(index, _)) => :block(index)
     else => :dial(found.deduction.wire().to)
   })
-
-  if @hint is none { @sheet.hints_given += 1 }
-  @hint = found
-  save()
 }
 
 pub fn follow_hint() {
   if @hint is some(hint) { play(pencil_in(hint.deduction)) }
 }
 
-fn change_marks(change: fn(edit Marks)) {
-  var changed = @marks
-  change(edit changed)
-  if changed == @marks { return }
-  @sheet.marks = changed
-  @hint = none
-  save()
-}
-
 fn save() {
-  (slug, latest, is_solved) = (@place.slug(), @sheet, @is_lit)
+  (slug, latest, is_solved) = (@place.slug(), @current.sheet(), @is_lit)
   @saved.change(notebook => notebook.write(slug, latest, is_solved))
 }
 
-// The history goes too, or Undo would erase what the other tab did.
-fn take_up_other_tabs_work() {
-  theirs = @saved.value.sheet_for(@place.slug(), @town)
-  if theirs.marks != @marks {
-    @history.clear()
-    @hint = none
-  }
-
-  @sheet = theirs
-}
+fn take_up_other_tabs_work() { @current.catch_up(@saved.value) }

@@ -8,20 +8,20 @@ import ./town { Dials, Town }
 // `basis` is the part of the player's work that the deduction may rely on.
 pub data Hint { deduction: Deduction, basis: Marks }
 
+// A good hint follows from what's on the map, and says something that isn't there yet. No mistake
+// of the player's can make it wrong.
+pub spec fn Hint.is_good_for(self, town: Town, marks: Marks) -> Bool {
+  @deduction.follows_from(town, @basis)
+    and @basis.are_shown_by(marks)
+    and not @deduction.is_shown_by(marks)
+    and every answer: Dials {
+      if town.is_solved_by(answer) { @deduction.is_true_of(answer) and @basis.are_true_of(answer) }
+    }
+}
+
 pub fn next_hint(town: Town, marks: Marks) -> Hint? {
   require marks.dials.get(town.known) == town.known_position
-
-  // A hint follows from what's on the map, and says something that isn't there yet.
-  claim if result is some(hint) {
-    hint.deduction.follows_from(town, hint.basis)
-      and hint.basis.are_shown_by(marks)
-      and not hint.deduction.is_shown_by(marks)
-  }
-
-  // No mistake of the player's can make a hint wrong.
-  claim every answer: Dials {
-    if town.is_solved_by(answer) and result is some(hint) { hint.deduction.is_true_of(answer) }
-  }
+  claim if result is some(hint) { hint.is_good_for(town, marks) }
 
   var basis = Marks.start(town)
   loop {

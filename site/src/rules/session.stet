@@ -1,0 +1,119 @@
+// One tab's game. The page can change it only through these methods, so the claims on its types
+// hold whatever the player does, and whatever another tab has saved.
+import extra/undo { History }
+import ./fairness { is_fair }
+import ./hints { Hint, next_hint }
+import ./marks { Marks }
+import ./moves { Move }
+import ./notebook { Notebook, Sheet }
+import ./places { Place }
+import ./town { Town }
+
+// Marks go into the history together with their town, so what Undo brings back meets these claims.
+pub type Board {
+  pub readonly place: Place,
+  pub readonly town: Frozen<Town>,
+  pub readonly marks: Marks,
+}
+  claim is_fair(@town.value)
+  claim @marks.dials.get(@town.known) == @town.known_position
+
+pub type Session {
+  pub readonly board: Board,
+  pub readonly hint: Hint? = none,
+  pub readonly hints_given: Size,
+  history: History<Board> = History<Board>.new(),
+}
+  claim if @hint is some(hint) { hint.is_good_for(@board.town.value, @board.marks) }
+  claim @history.max_steps > 0
+
+pub fn Session.open(place: Place, notebook: Notebook) -> Session {
+  claim result.board.place == place and result.board.town.value == place.town()
+  claim result.sheet() == notebook.sheet_for(place.slug(), result.board.town.value)
+  claim not result.can_undo() and not result.can_redo()
+
+  town = place.town()
+  Sheet { marks, hints_given } = notebook.sheet_for(place.slug(), town)
+  Session { board: Board { place, town: Frozen.of(town), marks }, hints_given }
+}
+
+pub fn Session.sheet(self) -> Sheet { Sheet { marks: @board.marks, hints_given: @hints_given } }
+
+pub fn Session.can_undo(self) -> Bool { @history.can_undo() }
+
+pub fn Session.can_redo(self) -> Bool { @history.can_redo() }
+
+// This and the next three return whether there's anything to save.
+pub fn Session.play(edit self, move: Move) -> Bool {
+  claim result == (@board.marks != old @board.marks)
+  claim identical(@board, Board { ..old @board, marks: @board.marks })
+
+  // Not even starting over resets the count of hints.
+  claim @hints_given == old @hints_given
+
+  var marks = @board.marks
+  move.make(@board.town.value, edit marks)
+  if marks == @board.marks { return false }
+  @history.record(@board)
+  @board = Board { ..@board, marks }
+  @hint = none
+  true
+}
+
+pub fn Session.undo(edit self) -> Bool {
+  claim result == old @can_undo() and @hints_given == old @hints_given
+
+  if not @history.undo(edit @board) { return false }
+  @hint = none
+  true
+}
+
+pub fn Session.redo(edit self) -> Bool {
+  claim result == old @can_redo() and @hints_given == old @hints_given
+
+  if not @history.redo(edit @board) { return false }
+  @hint = none
+  true
+}
+
+pub fn Session.ask_for_hint(edit self) -> Bool {
+  claim identical(@board, old @board)
+
+  // Asking again for the hint that's on show doesn't count.
+  claim @hints_given == old @hints_given + Int(old @hint is none and @hint is not none)
+
+  found = next_hint(@board.town.value, @board.marks) else return false
+  if @hint is none { @hints_given += 1 }
+  @hint = found
+  true
+}
+
+// Takes up what another tab has saved.
+pub fn Session.catch_up(edit self, notebook: Notebook) {
+  claim @sheet() == notebook.sheet_for(@board.place.slug(), @board.town.value)
+  claim identical(@board, Board { ..old @board, marks: @board.marks })
+
+  // Otherwise Undo would erase what the other tab did.
+  claim if @board.marks != old @board.marks { not @can_undo() and not @can_redo() }
+
+  Sheet { marks, hints_given } = notebook.sheet_for(@board.place.slug(), @board.town.value)
+  @hints_given = hints_given
+  if marks != @board.marks {
+    self = Session { board: Board { ..@board, marks }, hints_given }
+  }
+}
+
+pub proof fn a_move_is_undone_and_redone(before: Session, move: Move) {
+  claim if played_undone_and_redone(before, move) is some((played, undone, redone)) {
+    identical(undone, before.board) and identical(redone, played)
+  }
+}
+
+fn played_undone_and_redone(take session: Session, move: Move) -> (Board, Board, Board)? {
+  if not session.play(move) { return none }
+  played = session.board
+  _ = session.undo()
+  undone = session.board
+  _ = session.redo()
+  (played, undone, session.board)
+}
