@@ -80,10 +80,12 @@ pub fn Session.ask_for_hint(edit self) -> Bool {
   claim identical(@board, old @board)
 
   // Asking again for the hint that's on show doesn't count.
-  claim @hints_given == old @hints_given + Int(old @hint is none and @hint is not none)
+  claim @hints_given == min(old @hints_given + Int(old @hint is none and @hint is not none), 1 << 56)
 
   found = next_hint(@board.town.value, @board.marks) else return false
-  if @hint is none { @hints_given += 1 }
+
+  // A saved count may be as high as a count can go.
+  if @hint is none { @hints_given = Size.of(@hints_given + 1) else @hints_given }
   @hint = found
   true
 }

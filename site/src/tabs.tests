@@ -1,0 +1,145 @@
+// Two tabs of one browser play at random, beside a plain model of what each should show.
+import random
+import test_tabs { BrowserTab, css, open_tab }
+import ./guide/reader { Reader }
+import ./rules/marks { Marks }
+import ./rules/samples { town_named }
+import ./rules/town { Dials, Town }
+import ./steps { dial, readings }
+
+with test_tabs
+
+const titles: List<Text> = ["First Light", "Candlewick"]
+
+type Action = turn_dial | undo | redo | start_over | hint | travel | reload
+
+// `town` is a position in `titles`.
+data ModelTab {
+  town: Int,
+  past: List<Dials> = [],
+  future: List<Dials> = [],
+  has_hint: Bool = false,
+}
+
+data Model { towns: List<Town>, sheets: List<Dials>, tabs: List<ModelTab> }
+
+fn blank(town: Town) -> Dials { Map.of_pairs([(town.known, town.known_position)]) }
+
+// Every tab that's in this town loses its hint, and the other one its history too.
+fn Model.show(edit self, who: Int, dials: Dials) {
+  town = @tabs[who].town
+  @sheets[town] = dials
+  @tabs[who].has_hint = false
+  if @tabs[1 - who].town == town { @tabs[1 - who] = ModelTab { town } }
+}
+
+fn Model.move(edit self, who: Int, dials: Dials) {
+  before = @sheets[@tabs[who].town]
+  if dials == before { return }
+  @tabs[who].past.push(before)
+  @tabs[who].future.clear()
+  @show(who, dials)
+}
+
+fn act(action: Action, tab: BrowserTab, who: Int, edit model: Model, edit rng: random.Rng) {
+  here = model.tabs[who].town
+  (town, dials) = (model.towns[here], model.sheets[here])
+  match action {
+    :turn_dial => {
+      // With only these hours no town is lit, and a key often takes a dial back.
+      (junction, hour) = (town.junctions()[rng.below(4)], 1 + rng.below(3))
+      tab.press_in(css("{dial(junction.name())} [role=button]"), "enter")
+      tab.press("{hour}")
+      var turned = copy dials
+      if dials.get(junction) == hour {
+        turned.swap_remove(junction)
+      } else {
+        turned[junction] = hour
+      }
+
+      if junction != town.known { model.move(who, turned) }
+    }
+    :undo => {
+      tab.press("ctrl+z")
+      earlier = model.tabs[who].past.pop() else return
+      model.tabs[who].future.push(dials)
+      model.show(who, earlier)
+    }
+    :redo => {
+      tab.press("ctrl+shift+z")
+      later = model.tabs[who].future.pop() else return
+      model.tabs[who].past.push(dials)
+      model.show(who, later)
+    }
+    :start_over => if dials != blank(town) {
+      tab.click("Start over")
+      model.move(who, blank(town))
+    }
+    :hint => {
+      tab.click("Hint")
+      model.tabs[who].has_hint = true
+    }
+    :travel => {
+      tab.click("Towns")
+      tab.click(titles[1 - here])
+      model.tabs[who] = ModelTab { town: 1 - here }
+    }
+    :reload => {
+      tab.reload()
+      model.tabs[who] = ModelTab { town: here }
+    }
+  }
+}
+
+fn compare(tab: BrowserTab, expected: ModelTab, model: Model) {
+  (town, dials) = (model.towns[expected.town], model.sheets[expected.town])
+  hours = town.junctions().map(it => dials.get(it).map(hour => "{(hour + 11) % 12 + 1}") else ".")
+  expect tab.texts(css(".heading h2")) == [titles[expected.town]]
+  expect readings(tab) == hours.join(" ")
+  expect tab.is_disabled("Undo") == expected.past.is_empty()
+  expect tab.is_disabled("Redo") == expected.future.is_empty()
+  expect tab.count(css(".hint")) == Int(expected.has_hint)
+  for words in tab.texts(css(".hint p")) {
+    reader = Reader { town, marks: Marks { dials } }
+    expect reader.accept(words.replace("One of your marks is off. ", "")) is not none
+  }
+}
+
+test "two tabs agree with a plain model of moves, Undo, Redo, hints, travel and reloads" {
+  set_time_limit(120s)
+  var rng = random.new(each(0..4)), who = 0
+  towns: List<Town> = [town_named("1"), town_named("2")]
+  var model = Model { towns, sheets: towns.map(blank), tabs: List.filled(2, ModelTab { town: 0 }) }
+  tabs = [open_tab("/?town=1"), open_tab("/?town=1")]
+
+  // Each tab has a long turn, mostly of moves, so that a history builds up.
+  common: List<Action> = [:turn_dial, :turn_dial, :undo, :undo, :redo, :hint]
+  actions = common + common + Action.all
+  for _ in 0..150 {
+    if rng.below(6) == 0 { who = 1 - who }
+    act(actions[rng.below(actions.size)], tabs[who], who, edit model, edit rng)
+    for i, tab in tabs { compare(tab, model.tabs[i], model) }
+  }
+}
+
+test "what another tab saves can't move the known generator" {
+  tab = open_tab("/")
+  tab.click("Hint")
+  tab.store(
+    :local,
+    "notebook",
+    `{"sheets":{"1":{"marks":{"dials":[[{"column":0,"row":0},5],[{"column":1,"row":0},1]]}}}}`,
+  )
+  expect readings(tab) == "12 1 . . . ." and tab.count(css(".hint")) == 0
+}
+
+test "a hint is given however many the saved sheet has counted" {
+  tab = open_tab("/")
+  tab.store(
+    :local,
+    "notebook",
+    "\{\"sheets\":\{\"1\":\{\"hints_given\":{each(9007199254740991, 1 << 56)}\}\}\}",
+  )
+  tab.click("Hint")
+  expect tab.is_visible("Pencil it in")
+}
