@@ -41,6 +41,8 @@ pub fn Marks.erase_dial(edit self, junction: Junction) {
 
 // Whether a wire's two dials are set, and disagree with its meter or its arrow.
 pub fn Marks.is_faulty(self, wire: Wire) -> Bool {
+  claim if @dials.has(wire.from) and @dials.has(wire.to) { result or wire.fits(@dials) }
+
   @dials.has(wire.from) and @dials.has(wire.to) and @shown_step(wire) != wire.step_in(@dials)
 }
 
@@ -82,4 +84,11 @@ pub spec fn Marks.are_true_of(self, answer: Dials) -> Bool {
 pub spec fn Marks.are_shown_by(self, shown: Marks) -> Bool {
   (every junction, position in @dials { shown.dials.get(junction) == position })
     and (every arrow in @arrows { shown.shown_step(arrow) == arrow.gap })
+}
+
+// So a meter is red only if some mark is wrong.
+pub proof fn right_marks_show_right_steps(marks: Marks, wire: Wire, answer: Dials) {
+  require marks.are_true_of(answer) and wire.fits(answer)
+  claim if marks.shown_step(wire) is some(step) { step == wire.step_in(answer) }
+  claim not marks.is_faulty(wire)
 }

@@ -65,7 +65,7 @@ fn made_up_name(seed: Int) -> Text {
 fn seed_of(date: Date) -> Int { (date.year * 100 + date.month) * 100 + date.day }
 
 pub fn Place.town(self) -> Town {
-  claim is_fair(result)
+  claim is_fair(result) and needs_no_guess(result)
 
   match self {
     :tour(stop) => if stop.seed is some(seed) {
@@ -80,7 +80,7 @@ pub fn Place.town(self) -> Town {
 
 // This one is laid out by hand, since its lesson goes through it block by block.
 fn first_town() -> Town {
-  claim is_fair(result)
+  claim is_fair(result) and needs_no_guess(result)
 
   junctions = grid.junctions(3, 2)
   var dials = Dials()

@@ -15,7 +15,7 @@ pub data Plan { columns: Int, rows: Int, long_blocks: Int = 0, numbers: Int }
   where columns >= 2 and rows >= 2
 
 pub fn build(plan: Plan, seed: Int) -> Town {
-  claim is_fair(result)
+  claim is_fair(result) and needs_no_guess(result)
 
   var rng = random.new(seed)
   loop {

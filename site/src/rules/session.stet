@@ -80,7 +80,8 @@ pub fn Session.ask_for_hint(edit self) -> Bool {
   claim identical(@board, old @board)
 
   // Asking again for the hint that's on show doesn't count.
-  claim @hints_given == min(old @hints_given + Int(old @hint is none and @hint is not none), 1 << 56)
+  claim @hints_given
+    == min(old @hints_given + Int(old @hint is none and @hint is not none), 1 << 56)
 
   found = next_hint(@board.town.value, @board.marks) else return false
 
