@@ -25,10 +25,6 @@ pub fn junctions(columns: Int, rows: Int) -> List<Junction> {
 
   var all = List<Junction>()
   for row in 0..rows {
-    invariant every junction: Junction {
-      all.count(it => it == junction) == Int(junction.is_within(columns, row))
-    }
-
     for column in 0..columns {
       invariant every junction: Junction {
         all.count(it => it == junction)

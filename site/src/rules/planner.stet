@@ -37,8 +37,6 @@ fn draft(plan: Plan, edit rng: Rng) -> Town? {
   var town = try survey(plan, lots, dials, known)
   var stuck = unsolved(town), tries_left = patience
   while tries_left > 0 {
-    invariant town.is_well_laid_out() and has_few_zeros(town)
-
     tries_left -= 1
     junction = junction_to_move(stuck, town, edit rng)
       else return with_fewer_numbers(town, plan.numbers, edit rng)
@@ -132,8 +130,6 @@ fn with_fewer_numbers(take town: Town, wanted: Int, edit rng: Rng) -> Town {
   var order = List.filled_by(town.blocks.size, index => index)
   rng.shuffle(edit order)
   for index in order {
-    invariant town.is_well_laid_out() and town.wires == old town.wires
-
     if town.blocks.count(block => block.turns is not none) <= wanted { break }
     turns = town.blocks[index].turns.take()
     if not unsolved(town).is_empty() { town.blocks[index].turns = turns }

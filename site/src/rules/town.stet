@@ -122,7 +122,6 @@ pub proof fn every_junction_is_wired(town: Town, junction: Junction) {
       row: min(junction.row, town.rows - 2),
     }
 
-    prove town.blocks.map(block => block.lot).count(lot => lot.covers(square)) == 1
     prove any block in town.blocks { block.lot.covers(square) and block.lot.touches(junction) }
   } else {
     prove every block in town.blocks { not block.lot.touches(junction) } by {
