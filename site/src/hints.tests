@@ -17,6 +17,7 @@ test "a hint shows its conflict, and changes nothing until it's pencilled in" {
   expect hint_text(tab) == "" and tab.is_visible("Meter A1–B1 reads 1, B1 leads")
   tab.click("Hint")
   expect hint_text(tab) == "B1 is at 1. It's 1 step ahead of A1's 12."
+  expect tab.texts(css(".bench h2")) == ["Generator B1"]
   tab.click("Pencil it in")
   expect readings(tab) == "12 1 . . . ."
 }

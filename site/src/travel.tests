@@ -34,6 +34,17 @@ test "a hint and a selection are left behind on the way to a smaller town" {
   expect tab.is_visible("Block A1–B2") and not tab.is_visible("Pencil it in")
 }
 
+test "in the next town, the keys start from its known generator, and set dials and not maybes" {
+  tab = open_tab("/?town=5")
+  touch(tab, dial("D4"))
+  tab.press("m")
+  tab.click("Towns")
+  tab.click("First Light")
+  tab.press("right")
+  tab.press("1")
+  expect tab.is_focused("Generator B1, set to 1")
+}
+
 test "a plain address opens the town that was played last" {
   tab = open_tab("/?town=2")
   set_dials(tab, "A1=6")

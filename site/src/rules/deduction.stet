@@ -24,6 +24,11 @@ pub fn Deduction.wire(self) -> Wire {
 // The rule for hints: which generator leads is settled only when the opposite choice conflicts with
 // a loop or a dial.
 pub fn Deduction.follows_from(self, town: Town, marks: Marks) -> Bool {
+  // A block that shows neither a number nor a dial settles nothing.
+  claim if result and self is :lead(_, _, :around(index, _)) and town.blocks[index].turns is none {
+    any junction, _ in marks.dials { town.blocks[index].touches(junction) }
+  }
+
   match self {
     :lead(wire, step, conflict) => step.abs() == wire.gap
       and conflict.rules_out(wire, -step, town, marks)

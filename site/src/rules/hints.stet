@@ -46,6 +46,18 @@ pub fn next_hint(town: Town, marks: Marks) -> Hint? {
 
 // Whether the player has marked something else in this deduction's place.
 pub fn corrects(deduction: Deduction, marks: Marks) -> Bool {
+  spec is_place_marked = match deduction {
+    :lead(wire, _, _) => marks.shown_step(wire) is not none
+    :count(wire, _) => marks.dials.has(wire.to)
+  }
+
+  claim result == (is_place_marked and not deduction.is_shown_by(marks))
+
+  // A player whose marks are all right is never told that one is off.
+  claim every answer: Dials {
+    if marks.are_true_of(answer) and deduction.is_true_of(answer) { not result }
+  }
+
   match deduction {
     :lead(wire, step, _) => marks.shown_step(wire) is some(shown) and shown != step
     :count(wire, position) => marks.dials.get(wire.to) is some(shown) and shown != position
