@@ -1,6 +1,6 @@
 // What a player can count on in every town that's handed out. Nothing here runs.
 import ./grid { Junction }
-import ./phase { Position, distance, full_turn }
+import ./phase { Position, full_turn }
 import ./planner { has_few_zeros }
 import ./solver { has_one_answer }
 import ./town {
@@ -60,6 +60,7 @@ pub proof fn one_answer_is_fair(town: Town) {
 
   prove clues_fix_every_dial(town)
 
+  // There's at least one wire, so with few zeros there's one that has a gap.
   every_junction_is_wired(town, town.known)
   one_answer_needs_a_turn(town)
 }

@@ -79,6 +79,7 @@ fn lay_out(plan: Plan, edit rng: Rng) -> List<Lot> {
     (right, down) = if rng.below(2) == 0 { (1, 0) } else { (0, 1) }
     beside = Lot { top_left: lot.top_left.moved(right, down) }
     if lots.size > fewest and lots.has(beside) and lots.find(lot) is some(index) {
+      // The long lot gains just the square that's lost with `beside`, which is listed only once.
       proof without_a_lot(lots, beside)
       prove beside.covers(beside.top_left) and lots.count(other => other == beside) == 1
       lots[index] = Lot { ..lot, width: 1 + right, height: 1 + down }

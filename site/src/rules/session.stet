@@ -25,7 +25,7 @@ pub type Session {
   history: History<Board> = History<Board>.new(),
 }
   claim if @hint is some(hint) { hint.is_good_for(@board.town.value, @board.marks) }
-  claim @history.max_steps > 0
+  claim @history.max_steps > 0  // So a move can always be undone.
 
 pub fn Session.open(place: Place, notebook: Notebook) -> Session {
   claim result.board.place == place and result.board.town.value == place.town()
@@ -45,19 +45,25 @@ pub fn Session.can_redo(self) -> Bool { @history.can_redo() }
 
 // This and the next three return whether there's anything to save.
 pub fn Session.play(edit self, move: Move) -> Bool {
+  claim @board.marks == marks_after(move, old @board)
   claim result == (@board.marks != old @board.marks)
   claim identical(@board, Board { ..old @board, marks: @board.marks })
 
   // Not even starting over resets the count of hints.
   claim @hints_given == old @hints_given
 
-  var marks = @board.marks
-  move.make(@board.town.value, edit marks)
+  marks = marks_after(move, @board)
   if marks == @board.marks { return false }
   @history.record(@board)
   @board = Board { ..@board, marks }
   @hint = none
   true
+}
+
+fn marks_after(move: Move, board: Board) -> Marks {
+  var marks = board.marks
+  move.make(board.town.value, edit marks)
+  marks
 }
 
 pub fn Session.undo(edit self) -> Bool {
@@ -78,6 +84,7 @@ pub fn Session.redo(edit self) -> Bool {
 
 pub fn Session.ask_for_hint(edit self) -> Bool {
   claim identical(@board, old @board)
+  claim if next_hint(@board.town.value, @board.marks) is some(next) { result and @hint == next }
 
   // Asking again for the hint that's on show doesn't count.
   claim @hints_given
