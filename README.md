@@ -20,7 +20,7 @@ It's written in Stet, whose pages are experimental, and has only been tried in C
 
 - A gap is a whole number of steps from 0 to 5. Positions are numbered 1 to 12, as on a clock.
 - Turns are counted clockwise round a block, and have a sign. Every town shows one that isn't 0, since nothing else tells the answer from its mirror image.
-- Every town has one answer, which can be reached without a guess.
+- Every town has one answer, which can be reached without a guess. It usually starts from a block that shows a turn, beside the known generator. If a meter of 0 touches that generator, the first such block may be elsewhere.
 - A hint settles which generator leads only when the opposite choice conflicts with a shown loop or dial. The brief doesn't say whether a block with no number is a shown loop. Here it counts only once one of its dials is set, and the hint names that dial.
 - Hints never look at the answer. They retrace the reasoning from the known generator, and correct a wrong mark when they come to it. A hint may also just count along an arrow to set a dial.
 - Red means that marks disagree with a clue or with each other. A few lit windows mean that a block agrees with its own clues, though it may still be wrong for the town.
@@ -28,31 +28,54 @@ It's written in Stet, whose pages are experimental, and has only been tried in C
 
 ## What's proved
 
-- No meter reads six, and a meter and one dial leave the other dial just the positions that far ahead and behind.
-- The lights come on only if the known generator is in its place, and every meter and every number is matched.
-- A town that the solver finishes has exactly one answer. Each town is checked that way as it's made, and none is handed out that fails.
-- Every hint passes the rule above (`Deduction.follows_from`), using only marks that are on the map, and says something that isn't marked yet.
-- That rule never leads from right marks to a wrong one, and a hint is true of the answer whatever mistakes the player has made.
-- No move or saved sheet changes the known generator. No move but starting over changes a lit town, though Undo still works.
-- The steps along a chain of matched wires lead from its first dial to its last, so a loop always makes whole turns.
+The proofs are about calls that return. They don't say that a search ends, or that nothing panics.
 
-These are about calls that return. That the planner's search ends is only tested.
+**Every town** (rules/fairness.stet and town.stet)
+- Its blocks cover it with no overlap, and each block's wires run once round it, clockwise. It has no other wires, and every generator is on one.
+- No meter reads six, and a meter and one dial leave the other dial just the positions that far ahead and behind. The steps round a loop of matched wires always make whole turns.
+- Its lights come on exactly when the known generator is in its place, and every meter and every number is matched.
+- If the solver finishes it, just one setting of all its dials does that, and some block shows a turn other than 0.
+
+**Hints** (rules/hints.stet and deduction.stet)
+- Every hint passes the rule above (`Deduction.follows_from`), using only marks that are on the map and are right, and says something that isn't marked yet. It never argues from a block that shows neither a number nor a dial.
+- That rule never leads from right marks to a wrong one, so a hint is true of the answer whatever mistakes the player has made.
+- A hint never calls a mark wrong while all of them are right.
+
+**The game in a tab** (rules/session.stet and moves.stet)
+- After any moves, Undo, Redo, changes of town and saves by another tab, the known generator is in its place. If a hint is on show, it still follows from the marks on show, is true, and isn't marked yet.
+- Undo straight after a move takes it back, and Redo then makes it again. There's nothing to undo after a change of town, or once another tab's different marks are taken up.
+- No move but starting over changes a lit town. No move, Undo or Redo changes the count of hints.
+
+**Red** (rules/walk.stet and marks.stet)
+- While all the marks are right, no meter or block is faulted, and a loop counts only to right positions.
+- If a block's dials are all set and miss one of its clues, it or one of its meters is faulted.
+
+**Saving** (rules/notebook.stet)
+- Opening a sheet drops the dials, arrows and maybes that aren't on the town's map, puts the known generator in its place, and changes nothing else.
+- Saving a sheet changes no other, except that the oldest makes way for a 101st. No town that was lit is forgotten.
+
+## What's checked as it runs
+
+Each town is checked as it's made: the solver has to finish it without a guess, and at most one meter in twenty may read 0. None is handed out that fails, and the proofs of one answer and of a shown turn rest on that.
 
 ## What's only tested
 
-- That a town's wires and blocks are the ones that its streets call for, and that blocks run clockwise. A separate brute-force search confirms the one answer of each tour town, and of 54 small ones.
-- That there's always a hint until the town is lit, and the words that explain it.
-- The loop's running total, the dials that it sets, and what turns red.
-- All that the page draws and does: the map, the spiral, keys, dragging, Undo, addresses, saving, two tabs at once, and fitting a phone.
+- That a link or a saved sheet goes on naming the same town. Every clue is pinned for the whole tour, 23 random towns of each size and 17 daily ones.
+- That the planner's search ends, and gives a town of the right size, with its long blocks and one meter to a street. A separate brute-force search confirms the one answer of each tour town, and of 54 small ones.
+- That there's always a hint until the town is lit.
+- A hint's words. A separate reader checks their positions, steps and totals against the map, and that they make a real conflict, for every hint through 80 towns, most with mistakes marked on them.
+- Which marks each move makes, the loop's running total, and what turns red when a block is only partly set.
+- That the page passes each move, address and other tab's save to the game, and saves the result. Two tabs play at random beside a plain model, which also covers longer runs of Undo and Redo.
+- All that the page draws, and its controls: the map, the spiral, keys, dragging, addresses and fitting a phone.
 
 ## The code
 
 | In site/src | What it has |
 |-|-|
-| rules/ | Towns, marks, deduction, hints and the planner, with every claim and no views |
-| game.stet, travel.stet, keys.stet | The game in progress, addresses and the keyboard |
+| rules/ | Towns, marks, deduction, hints, the planner and a tab's game, with every claim and no views |
+| game.stet, travel.stet, keys.stet | The page's state and saving, addresses and the keyboard |
 | map/, bench/, guide/ | The town's drawing, the panel beside it, and the hints and rules |
 
-Saved marks and links name a town by its seed, so a change to the planner or the deductions can change people's towns. A test pins the tour to catch that.
+Saved marks and links name a town by its seed, so a change to the planner or the deductions can change people's towns. rules/pinned.tests is there to catch that.
 
 The page uses Stet's look, icons, dialog, toasts, tooltips, shortcuts and extra/undo. It leaves out extra/zoomable, which would need the drag and the arrow keys that work the dials, so the largest towns are small on a phone. It also leaves out widgets/list_keys, which moves along a list and not over a grid.
