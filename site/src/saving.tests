@@ -1,4 +1,6 @@
-import test_tabs { open_tab }
+import json
+import test_tabs { BrowserTab, open_tab }
+import ./rules/notebook { Notebook, Sheet }
 import ./steps { first_answer, readings, set_dials, touch, wire }
 
 with test_tabs
@@ -50,4 +52,22 @@ test "a town can be played with damaged or full storage" {
   tab.set_storage_full(true)
   set_dials(tab, first_answer)
   expect tab.is_visible("All 6 generators are in step, without a hint.")
+}
+
+// Saves what another tab would, if it played this many Villages.
+fn play_elsewhere(tab: BrowserTab, towns: Int) {
+  var notebook =
+    json.decode<Notebook>(tab.stored(:local, "notebook") else panic("nothing is saved"))
+  for seed in 0..towns { notebook.write("village-{seed}", Sheet {}, false) }
+  tab.store(:local, "notebook", json.encode(notebook))
+}
+
+test "a town that's left open keeps its marks, however many are played in another tab" {
+  tab = open_tab("/?town=city-7")
+  set_dials(tab, "A1=1")
+  play_elsewhere(tab, 100)
+  expect readings(tab).starts_with("1 . .") and tab.is_enabled("Undo")
+  set_dials(tab, "B1=2")
+  tab.reload()
+  expect readings(tab).starts_with("1 2 .")
 }
