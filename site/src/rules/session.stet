@@ -103,6 +103,10 @@ pub fn Session.catch_up(edit self, notebook: Notebook) {
   claim @sheet() == notebook.sheet_for(@board.place.slug(), @board.town.value)
   claim identical(@board, Board { ..old @board, marks: @board.marks })
 
+  // A tab loses its marks, its hint or its Undo only to other marks that were saved for its town.
+  claim identical(self, Session { ..old self, hints_given: @hints_given })
+    or (notebook.sheets.has(@board.place.slug()) and @board.marks != old @board.marks)
+
   // Otherwise Undo would erase what the other tab did.
   claim if @board.marks != old @board.marks { not @can_undo() and not @can_redo() }
 
