@@ -98,18 +98,21 @@ pub fn Session.ask_for_hint(edit self) -> Bool {
   true
 }
 
-// Takes up what another tab has saved.
+// Takes up what another tab has saved. If this town's sheet has made way for newer ones, the game
+// goes on as it was, and the next move saves it again.
 pub fn Session.catch_up(edit self, notebook: Notebook) {
-  claim @sheet() == notebook.sheet_for(@board.place.slug(), @board.town.value)
+  spec slug = old @board.place.slug()
+  claim if notebook.sheets.has(slug) { @sheet() == notebook.sheet_for(slug, @board.town.value) }
   claim identical(@board, Board { ..old @board, marks: @board.marks })
 
   // A tab loses its marks, its hint or its Undo only to other marks that were saved for its town.
   claim identical(self, Session { ..old self, hints_given: @hints_given })
-    or (notebook.sheets.has(@board.place.slug()) and @board.marks != old @board.marks)
+    or (notebook.sheets.has(slug) and @board.marks != old @board.marks)
 
   // Otherwise Undo would erase what the other tab did.
   claim if @board.marks != old @board.marks { not @can_undo() and not @can_redo() }
 
+  if not notebook.sheets.has(@board.place.slug()) { return }
   Sheet { marks, hints_given } = notebook.sheet_for(@board.place.slug(), @board.town.value)
   @hints_given = hints_given
   if marks != @board.marks {
