@@ -71,3 +71,13 @@ test "a town that's left open keeps its marks, however many are played in anothe
   tab.reload()
   expect readings(tab).starts_with("1 2 .")
 }
+
+test "a half-done town of the tour is still there after a hundred others" {
+  tab = open_tab("/?town=2")
+  set_dials(tab, "A1=7")
+  tab.visit("/?town=village-0")
+  play_elsewhere(tab, 100)
+  tab.click("Towns")
+  tab.click("Candlewick")
+  expect readings(tab) == "7 . . 2 . . . . ."
+}
