@@ -3,6 +3,7 @@ import json { Json }
 import ./grid { Junction }
 import ./marks { Marks }
 import ./phase { Position }
+import ./places { is_on_tour }
 import ./town { Town, Wire }
 
 // There's no end to the random towns, but there is to a browser's storage.
@@ -25,6 +26,11 @@ pub fn Notebook.write(edit self, slug: Str, take sheet: Sheet, is_lit: Bool) {
       or @sheets.get(other) == kept
       or (old @sheets.size - Int((old @sheets).has(slug)) >= 100
         and other == (old @sheets).keys().first_where(it => it != slug))
+  }
+
+  // No amount of play elsewhere loses a town of the tour.
+  claim every other, kept in old @sheets {
+    if other != slug and is_on_tour(other) { @sheets.get(other) == kept }
   }
 
   // A town counts as lit from the first time that it's solved.

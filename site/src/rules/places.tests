@@ -7,6 +7,10 @@ test "a place reads back from its slug" (stop: Stop, scale: Scale, seed: Seed) {
   expect Place.from_slug(Place.random(scale, seed).slug()) == :random(scale, seed)
 }
 
+test "only the tour's slugs are on the tour" (place: Place) {
+  expect is_on_tour(place.slug()) == (place is :tour(_))
+}
+
 expect Place.from_slug("2027-01-08")?.slug() == "2027-01-08"
 
 expect Place.from_slug(
