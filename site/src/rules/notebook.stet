@@ -6,7 +6,8 @@ import ./phase { Position }
 import ./places { is_on_tour }
 import ./town { Town, Wire }
 
-// There's no end to the random towns, but there is to a browser's storage.
+// There's no end to the random and daily towns, but there is to a browser's storage. The tour's
+// sheets don't count toward this.
 const most_sheets = 100
 
 pub data Sheet { marks: Marks = Marks {}, hints_given: Size = 0 }
@@ -18,14 +19,14 @@ pub Notebook is Json
 
 pub fn Notebook.write(edit self, slug: Str, take sheet: Sheet, is_lit: Bool) {
   claim @sheets.get(slug) == old sheet and @latest_slug() == slug
-  claim if old @sheets.size <= 100 { @sheets.size <= 100 }
+  claim if count_off_tour((old @sheets).keys()) <= 100 { count_off_tour(@sheets.keys()) <= 100 }
 
-  // No other town's sheet changes, except that the oldest makes way for a 101st.
+  // No other town's sheet changes, except that off the tour, the oldest makes way for a 101st.
+  spec others = (old @sheets).keys().filter(it => it != slug).filter(it => not is_on_tour(it))
   claim every other, kept in old @sheets {
     other == slug
       or @sheets.get(other) == kept
-      or (old @sheets.size - Int((old @sheets).has(slug)) >= 100
-        and other == (old @sheets).keys().first_where(it => it != slug))
+      or (others.size >= 100 and not is_on_tour(slug) and other == others[0])
   }
 
   // No amount of play elsewhere loses a town of the tour.
@@ -38,14 +39,45 @@ pub fn Notebook.write(edit self, slug: Str, take sheet: Sheet, is_lit: Bool) {
     @lit.has(other) == ((old @lit).has(other) or (is_lit and other == slug))
   }
 
-  @sheets.retain((other, _) => other != slug)
-  if @sheets.size >= most_sheets {
-    oldest = @sheets.keys()[0]
-    @sheets.retain((other, _) => other != oldest)
+  tear_out(slug, edit @sheets)
+  off_tour = @sheets.keys().filter(it => not is_on_tour(it))
+  prove off_tour == others
+  prove off_tour.size == count_off_tour(@sheets.keys())
+  if off_tour.size >= most_sheets and not is_on_tour(slug) {
+    prove @sheets.has(off_tour[0]) and not is_on_tour(off_tour[0]) and off_tour[0] == others[0]
+    tear_out(off_tour[0], edit @sheets)
   }
 
+  spec rest = @sheets.keys()
   @sheets[slug] = sheet
+  prove count_off_tour(@sheets.keys()) == count_off_tour(rest) + Int(not is_on_tour(slug))
   if is_lit { @lit.add(slug) }
+}
+
+fn tear_out(slug: Str, edit sheets: Map<Text, Sheet>) {
+  claim sheets.keys() == (old sheets).keys().filter(it => it != slug)
+  claim every other: Text {
+    if other == slug {
+      not sheets.has(other)
+    } else {
+      identical(sheets.get(other), (old sheets).get(other))
+    }
+  }
+
+  claim count_off_tour(sheets.keys())
+    == count_off_tour((old sheets).keys()) - Int((old sheets).has(slug) and not is_on_tour(slug))
+
+  proof count_without(sheets.keys(), slug)
+  sheets.retain((other, _) => other != slug)
+}
+
+spec fn count_off_tour(slugs: [Text]) -> Int { slugs.count(it => not is_on_tour(it)) }
+
+proof fn count_without(slugs: [Text], gone: Str) {
+  claim count_off_tour(slugs.filter(it => it != gone))
+    == count_off_tour(slugs) - if is_on_tour(gone) { 0 } else { slugs.count(it => it == gone) }
+
+  if slugs.size > 0 { count_without(slugs[..slugs.size - 1], gone) }
 }
 
 // What's saved may have been changed by hand, so this keeps only the marks that suit the town.

@@ -2,11 +2,12 @@ import ./samples { at, dials_of, pair_of_blocks, wire_between }
 
 test "a full notebook drops the town that was played longest ago, but remembers that it was lit" {
   var notebook = Notebook {}
-  for number in 0..100 { notebook.write("{number}", Sheet {}, true) }
-  notebook.write("0", Sheet {}, false)
-  notebook.write("new", Sheet {}, false)
-  expect notebook.sheets.size == 100 and notebook.sheets.has("0") and not notebook.sheets.has("1")
-  expect notebook.lit.size == 100 and notebook.latest_slug() == "new"
+  for number in 0..100 { notebook.write("city-{number}", Sheet {}, true) }
+  notebook.write("city-0", Sheet {}, false)
+  notebook.write("2027-01-08", Sheet {}, false)
+  expect notebook.sheets.size == 100
+  expect notebook.sheets.has("city-0") and not notebook.sheets.has("city-1")
+  expect notebook.lit.size == 100 and notebook.latest_slug() == "2027-01-08"
 }
 
 test "a sheet that doesn't suit its town is mended" {
