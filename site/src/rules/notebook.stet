@@ -22,12 +22,15 @@ pub fn Notebook.write(edit self, slug: Str, take sheet: Sheet, is_lit: Bool) {
   claim if count_off_tour((old @sheets).keys()) <= 100 { count_off_tour(@sheets.keys()) <= 100 }
 
   // No other town's sheet changes, except that off the tour, the oldest makes way for a 101st.
-  spec others = (old @sheets).keys().filter(it => it != slug).filter(it => not is_on_tour(it))
+  spec earlier = without((old @sheets).keys(), slug)
+  spec droppable = earlier.filter(it => not is_on_tour(it))
+  spec is_full = droppable.size >= 100 and not is_on_tour(slug)
   claim every other, kept in old @sheets {
-    other == slug
-      or @sheets.get(other) == kept
-      or (others.size >= 100 and not is_on_tour(slug) and other == others[0])
+    other == slug or @sheets.get(other) == kept or (is_full and other == droppable[0])
   }
+
+  // The rest stay in order, so the first is always the one that was played longest ago.
+  claim @sheets.keys() == (if is_full { without(earlier, droppable[0]) } else { earlier }) + [slug]
 
   // No amount of play elsewhere loses a town of the tour.
   claim every other, kept in old @sheets {
@@ -40,12 +43,14 @@ pub fn Notebook.write(edit self, slug: Str, take sheet: Sheet, is_lit: Bool) {
   }
 
   tear_out(slug, edit @sheets)
+  prove @sheets.keys() == earlier
   off_tour = @sheets.keys().filter(it => not is_on_tour(it))
-  prove off_tour == others
+  prove off_tour == droppable
   prove off_tour.size == count_off_tour(@sheets.keys())
   if off_tour.size >= most_sheets and not is_on_tour(slug) {
-    prove @sheets.has(off_tour[0]) and not is_on_tour(off_tour[0]) and off_tour[0] == others[0]
+    prove @sheets.has(off_tour[0]) and not is_on_tour(off_tour[0]) and off_tour[0] == droppable[0]
     tear_out(off_tour[0], edit @sheets)
+    prove @sheets.keys() == without(earlier, droppable[0])
   }
 
   spec rest = @sheets.keys()
@@ -55,7 +60,7 @@ pub fn Notebook.write(edit self, slug: Str, take sheet: Sheet, is_lit: Bool) {
 }
 
 fn tear_out(slug: Str, edit sheets: Map<Text, Sheet>) {
-  claim sheets.keys() == (old sheets).keys().filter(it => it != slug)
+  claim sheets.keys() == without((old sheets).keys(), slug)
   claim every other: Text {
     if other == slug {
       not sheets.has(other)
@@ -71,10 +76,12 @@ fn tear_out(slug: Str, edit sheets: Map<Text, Sheet>) {
   sheets.retain((other, _) => other != slug)
 }
 
+spec fn without(slugs: [Text], gone: Str) -> [Text] { slugs.filter(it => it != gone) }
+
 spec fn count_off_tour(slugs: [Text]) -> Int { slugs.count(it => not is_on_tour(it)) }
 
 proof fn count_without(slugs: [Text], gone: Str) {
-  claim count_off_tour(slugs.filter(it => it != gone))
+  claim count_off_tour(without(slugs, gone))
     == count_off_tour(slugs) - if is_on_tour(gone) { 0 } else { slugs.count(it => it == gone) }
 
   if slugs.size > 0 { count_without(slugs[..slugs.size - 1], gone) }

@@ -10,6 +10,15 @@ test "a full notebook drops the town that was played longest ago, but remembers 
   expect notebook.lit.size == 100 and notebook.latest_slug() == "2027-01-08"
 }
 
+test "a notebook that stays full has the tour and the latest hundred others" {
+  slugs = List.filled_by(150, number => "city-{number}")
+  var notebook = Notebook {}
+  notebook.write("12", Sheet {}, false)
+  for slug in slugs { notebook.write(slug, Sheet {}, false) }
+  notebook.write("1", Sheet {}, false)
+  expect notebook.sheets.keys().join(" ") == "12 {slugs[50..].join(" ")} 1"
+}
+
 test "a sheet that doesn't suit its town is mended" {
   var notebook = Notebook {}
   notebook.write("1", Sheet { marks: Marks { dials: dials_of("5 4 ? 9") } }, false)
