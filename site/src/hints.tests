@@ -63,3 +63,17 @@ test "with no turn beside it, a town opens at its known generator, and a hint co
   tab.click("Hint")
   expect hint_text(tab) == "A3 is at 5. Its meter shows no gap from A4's 5."
 }
+
+test "a hint says where its steps start, since the loop tool may start elsewhere" {
+  tab = open_tab("/?town=4")
+  set_dials(tab, "C1=12")
+  for _ in 0..5 {
+    tab.click("Hint")
+    tab.click("Pencil it in")
+  }
+
+  tab.click("Hint")
+  expect tab.texts(css(".legs li"))[0].starts_with("C1 → C2")
+  expect hint_text(tab)
+    == "B2 leads B1. If B1 led, the steps from B1 round block B1–C2 would be −2, −4, −3, +3. Those can't total −12."
+}
