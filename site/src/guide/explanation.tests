@@ -50,7 +50,7 @@ test "the reader refuses a figure that isn't the map's, and a conflict that isn'
   reader = Reader { town: pair_of_blocks(), marks: Marks { dials: dials_of("12 4 ? / ? ? 3") } }
   by_dial =
     "C1 leads B1. If B1 led, C1 would be at 3. That's 0 from C2's 3, but their meter reads 2."
-  by_loop = "B2 leads B1. If B1 led, the steps round block A1–B2 would be +4, −3, ±3, ±2. "
+  by_loop = "B2 leads B1. If B1 led, the steps from A1 round block A1–B2 would be +4, −3, ±3, ±2. "
     + "Those can't total +12."
   expect reader.accept(by_dial) == :next_dial and reader.accept(by_loop) == :numbered_loop(4)
   for (right, wrong) in [("at 3", "at 5"), ("0 from", "1 from"), ("'s 3", "'s 4"), ("s 2", "s 1")] {
@@ -61,6 +61,7 @@ test "the reader refuses a figure that isn't the map's, and a conflict that isn'
     expect reader.accept(by_loop.replace(right, wrong)) is none
   }
 
+  expect reader.accept(by_loop.replace("from A1", "from B1")) is none
   no_conflict = by_loop.replace("B2 leads B1. If B1", "B1 leads B2. If B2").replace("−3", "+3")
   expect reader.accept(no_conflict) is none
 }

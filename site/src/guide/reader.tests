@@ -75,8 +75,8 @@ fn Reader.accept_dial(self, choice: Choice, why: Str) -> Argument? {
 }
 
 fn Reader.accept_loop(self, choice: Choice, why: Str) -> Argument? {
-  [top_left, bottom_right, listed, goal] =
-    blanks(why, "the steps round block _–_ would be _. Those can't total _.") else return none
+  [start, top_left, bottom_right, listed, goal] =
+    blanks(why, "the steps from _ round block _–_ would be _. Those can't total _.") else return none
   ring = clockwise(top_left, bottom_right)
   block = try @town.blocks.first_where(it => {
     Set.of(it.wires.map(wire => wire.from)) == Set.of(ring.map(name => at(name)))
@@ -84,16 +84,15 @@ fn Reader.accept_loop(self, choice: Choice, why: Str) -> Argument? {
 
   terms = listed.split_text(", ").list().map(term => "{term}")
   totals = try totals_of(terms)
+  if not @has_steps(terms, start, ring, choice) { return none }
   if block.turns is some(turns) {
-    // These words don't say where the walk sets out.
-    is_the_maps = ring.any(start => @has_steps(terms, start, ring, choice))
-    is_sound = is_the_maps and goal == with_sign(12 * turns) and not totals.has(12 * turns)
+    is_sound = goal == with_sign(12 * turns) and not totals.has(12 * turns)
     return if is_sound { :numbered_loop(ring.size) } else { none }
   }
 
   [dial] = blanks(goal, "a multiple of 12, so they'd never come back to _") else return none
-  is_the_maps = @quoted_hour(dial) is not none and @has_steps(terms, dial[..2], ring, choice)
-  if is_the_maps and totals.all(total => total % 12 != 0) { :blank_loop(ring.size) } else { none }
+  is_home = @quoted_hour(dial) is not none and dial[..2] == start
+  if is_home and totals.all(total => total % 12 != 0) { :blank_loop(ring.size) } else { none }
 }
 
 // Whether the terms are the steps round the ring from `start`. A hint may ignore an arrow that it
