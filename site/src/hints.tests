@@ -10,7 +10,7 @@ test "a hint shows its conflict, and changes nothing until it's pencilled in" {
   touch(tab, dial("C2"))
   tab.click("Hint")
   expect hint_text(tab)
-    == "B1 leads A1. If A1 led, the steps round block A1–B2 would be −1, ±3, ±5, ±3. Those can't total +12."
+    == "B1 leads A1. If A1 led, the steps from A1 round block A1–B2 would be −1, ±3, ±5, ±3. Those can't total +12."
   expect has_class(tab, wire("A1–B1"), "hinted") and has_class(tab, block("A1–B2"), "selected")
   expect tab.is_disabled("Undo")
   tab.click("Pencil it in")

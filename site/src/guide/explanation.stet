@@ -45,9 +45,10 @@ fn broken_loop(block: Block, wire: Wire, step: Step, town: Town, basis: Marks) -
     if taken is some(known) { signed(known) } else { "±{leg.wire.gap}" }
   })
 
-  sum = "the steps round block {block.lot.name()} would be {terms.join(", ")}. Those can't total {wanted_total(block)}"
+  start = legs[0].wire.from
+  sum = "the steps from {start.name()} round block {block.lot.name()} would be {terms.join(", ")}. Those can't total {wanted_total(block)}"
   if block.turns is not none { return sum }
-  "{sum}, so they'd never come back to {reading(legs[0].wire.from, basis)}"
+  "{sum}, so they'd never come back to {reading(start, basis)}"
 }
 
 fn counting(wire: Wire, basis: Marks) -> Text {

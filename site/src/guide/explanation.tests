@@ -29,7 +29,7 @@ test "a block with no number names the dial that its loop has to come back to" {
   basis.draw_arrow(wire_between(town, "B1", "B2"), 3)
   deduction = Deduction.lead(wire_between(town, "C1", "C2"), -2, :around(1, 1))
   expect reason(Hint { deduction, basis }, town)
-    == "If C2 led, the steps round block B1–C2 would be −3, ±1, +2, ±4. "
+    == "If C2 led, the steps from B2 round block B1–C2 would be −3, ±1, +2, ±4. "
       + "Those can't total a multiple of 12, so they'd never come back to B2's 7."
 }
 
