@@ -81,3 +81,14 @@ test "a half-done town of the tour is still there after a hundred others" {
   tab.click("Candlewick")
   expect readings(tab) == "7 . . 2 . . . . ."
 }
+
+// A browser that's killed loses its latest writes to `:local`.
+test "marks outlast a crash of the browser" {
+  tab = open_tab("/")
+  set_dials(tab, "B1=1")
+  on_disk = tab.stored(:local, "notebook")
+  set_dials(tab, "A2=9")
+  tab.store(:local, "notebook", on_disk, is_heard: false)
+  tab.reload()
+  expect readings(tab) == "12 1 . 9 . ."
+}
