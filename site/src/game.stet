@@ -13,7 +13,10 @@ import ./rules/town { Town }
 // What's open on the workbench.
 pub type Selection = dial(Junction) | block(index: Size)
 
-live saved = storage.slot("notebook", Notebook {}, on.outside_change: take_up_other_tabs_work())
+// Only `:unsent` outlasts a crash of the browser. Until something is saved there, the notebook is
+// the one that the first release kept in `:local`.
+live first_release = storage.slot("notebook", Notebook {})
+live saved = storage.slot("notebook", @first_release.value, area: :unsent, on.outside_change: take_up_other_tabs_work())
 
 var current = Session.open(first_place(), @saved.value)
 

@@ -29,6 +29,19 @@ test "a sheet that the first release saved opens on the same town, with the same
   expect tab.is_visible("Port Ampère, lit")
 }
 
+test "what the first release saved is carried along by a move in another town" {
+  saved = `{"sheets":{"1":{"marks":{"dials":[[{"column":1,"row":0},1]]}}},"lit":["11"]}`
+  open_tab("/").store(:local, "notebook", saved)
+  set_dials(open_tab("/?town=2"), "A1=7")
+  tab = open_tab("/?town=1")
+  expect readings(tab) == "12 1 . . . ."
+  tab.click("Start over")
+  tab.reload()
+  expect readings(tab) == "12 . . . . ."
+  tab.click("Towns")
+  expect tab.is_visible("Port Ampère, lit")
+}
+
 test "hints are counted across reloads, and asking twice counts once" {
   tab = open_tab("/")
   tab.click("Hint")
@@ -48,6 +61,7 @@ test "a second tab follows the first, and its Undo doesn't erase the other's wor
 test "a town can be played with damaged or full storage" {
   tab = open_tab("/")
   tab.store(:local, "notebook", "not JSON")
+  tab.store(:unsent, "notebook", "not JSON")
   tab.reload()
   tab.set_storage_full(true)
   set_dials(tab, first_answer)
@@ -57,9 +71,9 @@ test "a town can be played with damaged or full storage" {
 // Saves what another tab would, if it played this many Villages.
 fn play_elsewhere(tab: BrowserTab, towns: Int) {
   var notebook =
-    json.decode<Notebook>(tab.stored(:local, "notebook") else panic("nothing is saved"))
+    json.decode<Notebook>(tab.stored(:unsent, "notebook") else panic("nothing is saved"))
   for seed in 0..towns { notebook.write("village-{seed}", Sheet {}, false) }
-  tab.store(:local, "notebook", json.encode(notebook))
+  tab.store(:unsent, "notebook", json.encode(notebook))
 }
 
 test "a town that's left open keeps its marks, however many are played in another tab" {

@@ -126,7 +126,7 @@ test "what another tab saves can't move the known generator" {
   tab = open_tab("/")
   tab.click("Hint")
   tab.store(
-    :local,
+    :unsent,
     "notebook",
     `{"sheets":{"1":{"marks":{"dials":[[{"column":0,"row":0},5],[{"column":1,"row":0},1]]}}}}`,
   )
@@ -136,7 +136,7 @@ test "what another tab saves can't move the known generator" {
 test "a hint is given however many the saved sheet has counted" {
   tab = open_tab("/")
   tab.store(
-    :local,
+    :unsent,
     "notebook",
     "\{\"sheets\":\{\"1\":\{\"hints_given\":{each(9007199254740991, 1 << 56)}\}\}\}",
   )
