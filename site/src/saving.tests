@@ -106,3 +106,15 @@ test "marks outlast a crash of the browser" {
   tab.reload()
   expect readings(tab) == "12 1 . 9 . ."
 }
+
+test "a lit town that's saved with a wrong arrow shows no fault, and has no hint" {
+  tab = open_tab("/")
+  set_dials(tab, first_answer)
+  saved = tab.stored(:unsent, "notebook") else panic("nothing is saved")
+  wrong = `"arrows":[{"from":{"column":1,"row":0},"to":{"column":0,"row":0},"gap":1}]`
+  expect saved.contains(`"arrows":[]`)
+  tab.store(:unsent, "notebook", saved.replace(`"arrows":[]`, wrong))
+  tab.press("h")
+  expect tab.is_visible("Meter A1–B1 reads 1, B1 leads")
+  expect tab.is_visible("All 6 generators are in step, without a hint.")
+}
