@@ -16,7 +16,13 @@ pub type Selection = dial(Junction) | block(index: Size)
 // Only `:unsent` outlasts a crash of the browser. Until something is saved there, the notebook is
 // the one that the first release kept in `:local`.
 live first_release = storage.slot("notebook", Notebook {})
-live saved = storage.slot("notebook", @first_release.value, area: :unsent, on.outside_change: take_up_other_tabs_work())
+
+live saved = storage.slot(
+  "notebook",
+  @first_release.value,
+  area: :unsent,
+  on.outside_change: take_up_other_tabs_work(),
+)
 
 var current = Session.open(first_place(), @saved.value)
 

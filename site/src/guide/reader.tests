@@ -75,8 +75,10 @@ fn Reader.accept_dial(self, choice: Choice, why: Str) -> Argument? {
 }
 
 fn Reader.accept_loop(self, choice: Choice, why: Str) -> Argument? {
-  [start, top_left, bottom_right, listed, goal] =
-    blanks(why, "the steps from _ round block _–_ would be _. Those can't total _.") else return none
+  [start, top_left, bottom_right, listed, goal] = blanks(
+    why,
+    "the steps from _ round block _–_ would be _. Those can't total _.",
+  ) else return none
   ring = clockwise(top_left, bottom_right)
   block = try @town.blocks.first_where(it => {
     Set.of(it.wires.map(wire => wire.from)) == Set.of(ring.map(name => at(name)))
