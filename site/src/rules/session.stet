@@ -17,6 +17,10 @@ pub type Board {
 }
   claim is_fair(@town.value)
   claim @marks.dials.get(@town.known) == @town.known_position
+  // A lit town can't be edited, so it must have nothing left to correct.
+  claim if @town.is_solved_by(@marks.dials) {
+    every wire in @town.wires { not @marks.is_faulty(wire) }
+  }
 
 pub type Session {
   pub readonly board: Board,
