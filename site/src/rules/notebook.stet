@@ -91,11 +91,13 @@ proof fn count_without(slugs: [Text], gone: Str) {
 pub fn Notebook.sheet_for(self, slug: Str, town: Town) -> Sheet {
   claim result.marks.dials.get(town.known) == town.known_position
 
-  // It drops whatever isn't on this town's map, and loses nothing else.
+  // It drops whatever isn't on this town's map, and a lit town's arrows. It loses nothing else.
   spec saved = @sheets.get(slug) else Sheet {}
+  spec is_lit = town.is_solved_by(result.marks.dials)
   claim result.hints_given == saved.hints_given
   claim every arrow: Wire {
-    result.marks.arrows.has(arrow) == (saved.marks.arrows.has(arrow) and town.has_wire(arrow))
+    result.marks.arrows.has(arrow)
+      == (saved.marks.arrows.has(arrow) and town.has_wire(arrow) and not is_lit)
   }
 
   claim every junction: Junction {
@@ -114,6 +116,7 @@ pub fn Notebook.sheet_for(self, slug: Str, town: Town) -> Sheet {
   sheet.marks.arrows.retain(arrow => town.has_wire(arrow))
   sheet.marks.maybes.retain(maybe => town.has(maybe.0))
   sheet.marks.dials[town.known] = town.known_position
+  if town.is_solved_by(sheet.marks.dials) { sheet.marks.arrows.clear() }
   sheet
 }
 
