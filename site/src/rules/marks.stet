@@ -25,6 +25,9 @@ pub fn Marks.maybes_at(self, junction: Junction) -> List<Position> {
 }
 
 pub fn Marks.toggle_maybe(edit self, junction: Junction, position: Position) {
+  // The maybe would be hidden if its dial stayed set.
+  claim not @dials.has(junction)
+
   was_shown = @maybes_at(junction).has(position)
   @dials.swap_remove(junction)
   if was_shown {

@@ -26,6 +26,21 @@ pub fn Move.make(self, town: Town, edit marks: Marks) {
     identical(marks, old marks)
   }
 
+  claim if self is :start_over { marks == Marks.start(town) }
+
+  // Any other move leaves the rest of the player's work alone, unless it lights the town.
+  claim every junction: Junction {
+    @is_about_dial(junction) or marks.dials.get(junction) == (old marks.dials).get(junction)
+  }
+
+  claim town.is_solved_by(marks.dials) or every maybe: (Junction, Position) {
+    @is_about_maybe(maybe) or marks.maybes.has(maybe) == (old marks.maybes).has(maybe)
+  }
+
+  claim town.is_solved_by(marks.dials) or every arrow: Wire {
+    @is_about_arrow(arrow) or marks.arrows.has(arrow) == (old marks.arrows).has(arrow)
+  }
+
   if town.is_solved_by(marks.dials) and self is not :start_over { return }
   match self {
     :set_dial(junction, _) | :erase_dial(junction) | :toggle_maybe(junction, _)
@@ -43,6 +58,29 @@ pub fn Move.make(self, town: Town, edit marks: Marks) {
 
   // The dials now tell which way every meter points, even where the player's arrow was wrong.
   if town.is_solved_by(marks.dials) { marks = Marks { dials: marks.dials } }
+}
+
+spec fn Move.is_about_dial(self, junction: Junction) -> Bool {
+  match self {
+    :set_dial(named, _) | :erase_dial(named) | :toggle_maybe(named, _) => junction == named
+    :set_dials(landings) => landings.any(landing => landing.junction == junction)
+    else => self is :start_over
+  }
+}
+
+spec fn Move.is_about_maybe(self, maybe: (Junction, Position)) -> Bool {
+  match self {
+    :erase_dial(junction) => maybe.0 == junction
+    :toggle_maybe(junction, position) => maybe == (junction, position)
+    else => self is :start_over
+  }
+}
+
+spec fn Move.is_about_arrow(self, arrow: Wire) -> Bool {
+  match self {
+    :draw_arrow(wire, _) | :erase_arrow(wire) => arrow == wire or arrow == wire.reversed()
+    else => self is :start_over
+  }
 }
 
 // A click on a meter points it forward, then backward, and then neither way. Between two dials that
