@@ -24,7 +24,8 @@ It's written in Stet, whose pages are experimental, and has only been tried in C
 - A hint settles which generator leads only when the opposite choice conflicts with a shown loop or dial. The brief doesn't say whether a block with no number is a shown loop. Here it counts only once one of its dials is set, and the hint names that dial.
 - Hints never look at the answer. They retrace the reasoning from the known generator, and correct a wrong mark when they come to it. A hint may also just count along an arrow to set a dial.
 - Red means that marks disagree with a clue or with each other. A few lit windows mean that a block agrees with its own clues, though it may still be wrong for the town.
-- The browser keeps the marks of the last 100 towns, and which towns were ever lit. A move in another tab clears this tab's Undo for that town. Starting over doesn't reset the count of hints.
+- The browser keeps the marks of the whole tour and of the last 100 other towns, and which towns were ever lit, even through a crash. An older town that's still open in a tab keeps its marks there, and its next move saves them again.
+- A move in another tab clears this tab's Undo for that town. Starting over doesn't reset the count of hints.
 
 ## What's proved
 
@@ -44,15 +45,17 @@ The proofs are about calls that return. They don't say that a search ends, or th
 **The game in a tab** (rules/session.stet and moves.stet)
 - After any moves, Undo, Redo, changes of town and saves by another tab, the known generator is in its place. If a hint is on show, it still follows from the marks on show, is true, and isn't marked yet.
 - Undo straight after a move takes it back, and Redo then makes it again. There's nothing to undo after a change of town, or once another tab's different marks are taken up.
-- No move but starting over changes a lit town. No move, Undo or Redo changes the count of hints.
+- A move changes no dial, maybe or arrow but those that it names, except that lighting the town clears its maybes and arrows. Starting over leaves just the known generator.
+- Another tab's save takes away this tab's marks, hint or Undo only if it has different marks for this town.
+- No meter of a lit town is faulted, and no move but starting over changes it. No move, Undo or Redo changes the count of hints.
 
 **Red** (rules/walk.stet and marks.stet)
 - While all the marks are right, no meter or block is faulted, and a loop counts only to right positions.
 - If a block's dials are all set and miss one of its clues, it or one of its meters is faulted.
 
 **Saving** (rules/notebook.stet)
-- Opening a sheet drops the dials, arrows and maybes that aren't on the town's map, puts the known generator in its place, and changes nothing else.
-- Saving a sheet changes no other, except that the oldest makes way for a 101st. No town that was lit is forgotten.
+- Opening a sheet drops the dials, arrows and maybes that aren't on the town's map, puts the known generator in its place, and drops the arrows if the town is lit. It changes nothing else.
+- Saving a sheet changes no other, and keeps them in the order they were played. Off the tour, the oldest makes way for a 101st. No sheet of the tour is dropped, though telling those by their names is only tested. No town that was lit is forgotten.
 
 ## What's checked as it runs
 
@@ -63,9 +66,10 @@ Each town is checked as it's made: the solver has to finish it without a guess, 
 - That a link or a saved sheet goes on naming the same town. Every clue is pinned for the whole tour, 23 random towns of each size and 17 daily ones.
 - That the planner's search ends, and gives a town of the right size, with its long blocks and one meter to a street. A separate brute-force search confirms the one answer of each tour town, and of 54 small ones.
 - That there's always a hint until the town is lit.
-- A hint's words. A separate reader checks their positions, steps and totals against the map, and that they make a real conflict, for every hint through 80 towns, most with mistakes marked on them.
-- Which marks each move makes, the loop's running total, and what turns red when a block is only partly set.
+- A hint's words. A separate reader checks their starting corner, positions, steps and totals against the map, and that they make a real conflict, for every hint through 80 towns, most with mistakes marked on them.
+- What a move does to the marks that it names, the loop's running total, and what turns red when a block is only partly set.
 - That the page passes each move, address and other tab's save to the game, and saves the result. Two tabs play at random beside a plain model, which also covers longer runs of Undo and Redo.
+- That the first release's notebook is carried over, and that marks don't rely on the storage that a crash can lose.
 - All that the page draws, and its controls: the map, the spiral, keys, dragging, addresses and fitting a phone.
 
 ## The code
