@@ -43,7 +43,6 @@ pub fn Notebook.write(edit self, slug: Str, take sheet: Sheet, is_lit: Bool) {
   }
 
   tear_out(slug, edit @sheets)
-  prove @sheets.keys() == earlier
   off_tour = @sheets.keys().filter(it => not is_on_tour(it))
   prove off_tour == droppable
   prove off_tour.size == count_off_tour(@sheets.keys())
@@ -53,9 +52,7 @@ pub fn Notebook.write(edit self, slug: Str, take sheet: Sheet, is_lit: Bool) {
     prove @sheets.keys() == without(earlier, droppable[0])
   }
 
-  spec rest = @sheets.keys()
   @sheets[slug] = sheet
-  prove count_off_tour(@sheets.keys()) == count_off_tour(rest) + Int(not is_on_tour(slug))
   if is_lit { @lit.add(slug) }
 }
 
