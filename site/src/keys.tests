@@ -43,3 +43,30 @@ test "a number that's held down sets its dial once" {
   tab.key_repeat("4")
   expect readings(tab) == "12 4 . . . ."
 }
+
+const point_a1_b1_then_go_to_c2 = "right shift+left shift+left down right"
+
+test "the focus goes with a hint to the dial that it selects" {
+  tab = open_tab("/")
+  press_all(tab, "{point_a1_b1_then_go_to_c2} h")
+  expect tab.texts(css(".hint p")) == ["B1 is at 1. It's 1 step ahead of A1's 12."]
+  expect tab.is_focused("Generator B1, not set")
+  tab.press("1")
+  expect readings(tab) == "12 1 . . . ."
+}
+
+test "the Hint button keeps the focus, whether it's clicked or H is pressed on it" {
+  tab = open_tab("/")
+  press_all(tab, point_a1_b1_then_go_to_c2)
+  if each(true, false) { tab.click("Hint") } else { tab.press_in("Hint", "h") }
+  expect tab.texts(css(".bench h2")) == ["Generator B1"] and tab.is_focused("Hint")
+}
+
+test "a number sets a dial that got the focus without a click, and not the one that was selected" {
+  tab = open_tab("/")
+  tab.press("right")
+  target = "Generator C2, not set"
+  if each(true, false) { tab.right_click(target) } else { tab.focus(target) }
+  tab.press("7")
+  expect readings(tab) == "12 . . . . 7" and tab.texts(css(".bench h2")) == ["Generator C2"]
+}
