@@ -25,6 +25,7 @@ It's written in Stet, whose pages are experimental, and has only been tried in C
 - Hints never look at the answer. They retrace the reasoning from the known generator, and correct a wrong mark when they come to it. A hint may also just count along an arrow to set a dial.
 - Red means that marks disagree with a clue or with each other. A few lit windows mean that a block agrees with its own clues, though it may still be wrong for the town.
 - The browser keeps the marks of the whole tour and of the last 100 other towns, and which towns were ever lit, even through a crash. An older town that's still open in a tab keeps its marks there, and its next move saves them again.
+- While a dial on the map has the focus, no number key or Backspace changes another dial. While a block is open, they change none. A hint that selects a dial takes the focus there if it was on a dial, and otherwise leaves it alone.
 - A move in another tab clears this tab's Undo for that town. Starting over doesn't reset the count of hints.
 
 ## What's proved
@@ -69,6 +70,7 @@ Each town is checked as it's made: the solver has to finish it without a guess, 
 - A hint's words. A separate reader checks their starting corner, positions, steps and totals against the map, and that they make a real conflict, for every hint through 80 towns, most with mistakes marked on them.
 - What a move does to the marks that it names, the loop's running total, and what turns red when a block is only partly set.
 - That the page passes each move, address and other tab's save to the game, and saves the result. Two tabs play at random beside a plain model, which also covers longer runs of Undo and Redo.
+- That keys change only the focused dial, while the focus and the selection are moved at random.
 - That the first release's notebook is carried over, and that marks don't rely on the storage that a crash can lose.
 - All that the page draws, and its controls: the map, the spiral, keys, dragging, addresses and fitting a phone.
 
@@ -77,7 +79,7 @@ Each town is checked as it's made: the solver has to finish it without a guess, 
 | In site/src | What it has |
 |-|-|
 | rules/ | Towns, marks, deduction, hints, the planner and a tab's game, with every claim and no views |
-| game.stet, travel.stet, keys.stet | The page's state and saving, addresses and the keyboard |
+| game.stet, travel.stet, keys.stet, focus.stet | The page's state and saving, addresses, the keyboard and its focus |
 | map/, bench/, guide/ | The town's drawing, the panel beside it, and the hints and rules |
 
 Saved marks and links name a town by its seed, so a change to the planner or the deductions can change people's towns. rules/pinned.tests is there to catch that.

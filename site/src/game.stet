@@ -1,6 +1,7 @@
 // The game in progress.
 import router
 import storage
+import ./focus
 import ./rules/grid { Junction }
 import ./rules/marks { Marks }
 import ./rules/moves { Move, pencil_in }
@@ -99,6 +100,8 @@ pub fn ask_for_hint() {
     :lead(_, _, :around(index, _)) => :block(index)
     else => :dial(found.deduction.wire().to)
   })
+
+  if @selection is :dial(junction) and focus.dial_in(@town) is not none { focus.move_to(junction) }
 }
 
 pub fn follow_hint() {

@@ -1,5 +1,6 @@
 // Playing from the keyboard.
 import widgets/shortcuts { Command, Listener }
+import ./focus
 import ./game
 import ./rules/grid { Junction }
 import ./rules/moves { meter_click }
@@ -52,6 +53,12 @@ fn all_commands() -> List<Command<Action>> {
 pub fn press(event: KeyEvent) {
   action = @listener.press(event, commands) else return
   if event.repeat and action is not :move(_) | :undo | :redo { return }
+
+  // A right click or a screen reader gives a dial the focus without selecting it.
+  if game.selection is :dial(_) and focus.dial_in(game.town) is some(focused) {
+    game.select(:dial(focused))
+  }
+
   match action {
     :move(direction) => move_cursor(direction)
     :point(direction) => point_meter(direction)
@@ -72,7 +79,7 @@ fn beside_cursor(direction: Direction) -> Junction {
 fn move_cursor(direction: Direction) {
   next = beside_cursor(direction)
   game.select(:dial(if game.town.has(next) { next } else { game.cursor }))
-  Window.focus("dial-{game.cursor.column}-{game.cursor.row}")
+  focus.move_to(game.cursor)
 }
 
 fn point_meter(direction: Direction) {

@@ -1,4 +1,5 @@
 // The part of a dial that takes the pointer. A click selects the dial, and a drag aims its hand.
+import ../focus { dial_id }
 import ../game
 import ../rules/grid { Junction }
 import ../rules/phase { Position, numeral }
@@ -60,7 +61,7 @@ pub view Grip(junction: Junction, edit aim: Position?) {
     width="54"
     height="54"
     rx="27"
-    id="dial-{junction.column}-{junction.row}"
+    id={dial_id(junction)}
     is_tab_stop={junction == game.cursor}
     on.activate={game.select(:dial(junction))}
     on.pointerdown={press(event)}
