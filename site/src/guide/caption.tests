@@ -1,4 +1,8 @@
 import test_tabs { BrowserTab, css, open_tab }
+import ../rules/marks { Marks }
+import ../rules/samples { town_named }
+import ../rules/solver { deductions }
+import ../rules/town { Block, Town }
 
 with test_tabs
 
@@ -17,5 +21,34 @@ test "with no turn beside the golden generator, the advice is to copy it across 
 }
 
 test "with a turn beside the golden generator, the advice is to start there" {
-  expect advice_in(open_tab("/?town=12")) == "{start_beside} {go_on}"
+  // The borough's golden generator also has a meter of 0.
+  expect advice_in(open_tab("/?town={each("12", "borough-57")}")) == "{start_beside} {go_on}"
+}
+
+// The blocks in which the solver finds an arrow before anything is marked.
+fn first_blocks(town: Town) -> List<Block> {
+  deductions(town, Marks.start(town))
+    .filter_map(it => if it is :lead(_, _, :around(index, _)) { town.blocks[index] } else { none })
+}
+
+fn has_zero_at_known(town: Town) -> Bool { town.wires_into(town.known).any(wire => wire.gap == 0) }
+
+test "the advice sends a player to where a first arrow can be found" {
+  set_time_limit(120s)
+  prefix = each("2027-01-", "borough-", "city-", "capital-")
+  slugs = List.filled_by(31, i => "{prefix}{(i + 1).zero_pad(2)}")
+
+  // Few towns have a meter of 0 at the known generator, so all of those are opened.
+  for i, slug in slugs {
+    town = town_named(slug)
+    if i >= 3 and not has_zero_at_known(town) { continue }
+    blocks = first_blocks(town)
+    words = advice_in(open_tab("/?town={slug}"))
+    if blocks.any(block => block.touches(town.known)) {
+      expect words.starts_with(start_beside)
+    } else {
+      expect words.starts_with(copy_across)
+      expect has_zero_at_known(town) and blocks.any(block => (block.turns else 0) != 0)
+    }
+  }
 }
