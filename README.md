@@ -20,7 +20,7 @@ It's written in Stet, whose pages are experimental, and has only been tried in C
 
 - A gap is a whole number of steps from 0 to 5. Positions are numbered 1 to 12, as on a clock.
 - Turns are counted clockwise round a block, and have a sign. Every town shows one that isn't 0, since nothing else tells the answer from its mirror image.
-- Every town has one answer, which can be reached without a guess. It usually starts from a block that shows a turn, beside the known generator. If a meter of 0 touches that generator, the first such block may be elsewhere.
+- Every town has one answer, which can be reached without a guess. It usually starts from a block that shows a turn, beside the known generator. If a meter of 0 touches that generator, the first such block may be elsewhere. The advice under the map then says to copy the generator across that meter first.
 - A hint settles which generator leads only when the opposite choice conflicts with a shown loop or dial. The brief doesn't say whether a block with no number is a shown loop. Here it counts only once one of its dials is set, and the hint names that dial.
 - Hints never look at the answer. They retrace the reasoning from the known generator, and correct a wrong mark when they come to it. A hint may also just count along an arrow to set a dial.
 - Red means that marks disagree with a clue or with each other. A few lit windows mean that a block agrees with its own clues, though it may still be wrong for the town.
@@ -66,6 +66,7 @@ Each town is checked as it's made: the solver has to finish it without a guess, 
 
 - That a link or a saved sheet goes on naming the same town. Every clue is pinned for the whole tour, 23 random towns of each size and 17 daily ones.
 - That the planner's search ends, and gives a town of the right size, with its long blocks and one meter to a street. A separate brute-force search confirms the one answer of each tour town, and of 54 small ones.
+- That the opening advice leads to a first arrow.
 - That there's always a hint until the town is lit.
 - A hint's words. A separate reader checks their starting corner, positions, steps and totals against the map, and that they make a real conflict, for every hint through 80 towns, most with mistakes marked on them.
 - What a move does to the marks that it names, the loop's running total, and what turns red when a block is only partly set.

@@ -56,11 +56,8 @@ pub fn open(place: Place) {
   @is_marking_maybes = false
 }
 
-// Most towns are started from a block that shows a turn, beside the known generator. If a meter of
-// 0 touches that generator, there may be no such block.
 fn first_selection(town: Town) -> Selection {
-  found = town.blocks.find_where(block => block.touches(town.known) and (block.turns else 0) != 0)
-  if found is some(index) { :block(index) } else { :dial(town.known) }
+  if town.starting_block() is some(index) { :block(index) } else { :dial(town.known) }
 }
 
 pub fn select(selection: Selection) {

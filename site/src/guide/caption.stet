@@ -2,15 +2,26 @@
 import ../game
 import ../rules/hints { Hint, corrects }
 import ../rules/places { Place }
+import ../rules/town { Town }
 import ./explanation { conclusion, reason }
 
-table advice(place: Place, is_under_way: Bool) -> Str {
+table lesson(place: Place, is_under_way: Bool) -> Str? {
   :tour(:first_light)    | false => "Set every dial to light the town. A meter shows how far apart two dials are, but not which is ahead. The +1 says that the steps clockwise round that block make one full turn, so choose signs that total +12."
   :tour(:first_light)    | true  => "A meter's arrow points to the dial that's ahead. Once the first block is done, select the one marked 0. Its steps have to cancel out, and you already know one of them."
   :tour(:candlewick)     | _     => "Round a block marked −1, the steps make one full turn backward, and total −12. Two blocks walk the wire between them in opposite directions, so a + in one is a − in the other."
   :tour(:little_dimming) | _     => "A block with no number is still a loop. Its steps have to come back to the dial that they left, so they total 0, +12 or −12."
   :tour(:long_acre)      | _     => "A long block has six wires, and often closes in several ways. Settle some of its wires from the blocks beside it first."
-  _                      | _     => "Start beside the golden generator. If a loop closes in more than one way, mark only what's certain, and try another, even a numbered one that's far off. There's one answer, and it needs no guess."
+  _                      | _     => none
+}
+
+fn advice(town: Town) -> Text {
+  opening = if town.starting_block() is none {
+    "Copy the golden generator across its meter of 0, then start at a block that shows a turn."
+  } else {
+    "Start beside the golden generator."
+  }
+
+  "{opening} If a loop closes in more than one way, mark only what's certain, and try another, even a numbered one that's far off. There's one answer, and it needs no guess."
 }
 
 pub view Caption() {
@@ -18,7 +29,7 @@ pub view Caption() {
     if game.hint is some(hint) {
       <HintCard hint={hint}/>
     } else if not game.is_lit {
-      <p class="advice">{advice(game.place, game.marks.dials.size > 3)}</p>
+      <p class="advice">{lesson(game.place, game.marks.dials.size > 3) else advice(game.town)}</p>
     }
   </div>
 }

@@ -25,6 +25,10 @@ test "with a turn beside the golden generator, the advice is to start there" {
   expect advice_in(open_tab("/?town={each("12", "borough-57")}")) == "{start_beside} {go_on}"
 }
 
+test "a town that teaches the game has its lesson in place of that advice" {
+  expect advice_in(open_tab("/?town=4")).starts_with("A long block has six wires")
+}
+
 // The blocks in which the solver finds an arrow before anything is marked.
 fn first_blocks(town: Town) -> List<Block> {
   deductions(town, Marks.start(town))

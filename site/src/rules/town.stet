@@ -220,6 +220,12 @@ pub fn Town.wires_into(self, junction: Junction) -> List<Wire> {
     + @wires.filter(wire => wire.from == junction).map(wire => wire.reversed())
 }
 
+// Most towns are started from a block that shows a turn, beside the known generator. If a meter of
+// 0 touches that generator, there may be no such block.
+pub fn Town.starting_block(self) -> Size? {
+  @blocks.find_where(block => block.touches(@known) and (block.turns else 0) != 0)
+}
+
 // Whether these dials turn the lights on.
 pub fn Town.is_solved_by(self, dials: Dials) -> Bool {
   claim if result { dials.get(@known) == @known_position }
