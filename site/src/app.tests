@@ -1,8 +1,6 @@
 import test_tabs { BrowserTab, css, open_tab }
 import ./rules/places { Place }
-import ./rules/solver { solve }
-import ./rules/phase { numeral }
-import ./steps { block, dial, readings, set_dials, touch, wire }
+import ./steps { block, dial, light, readings, touch, wire }
 
 with test_tabs
 
@@ -25,10 +23,7 @@ fn hour_at(tab: BrowserTab, name: Str) -> Int? {
 test "in a lit town, every meter and number on the map agrees with the hands" {
   town = Place.tour(:long_acre).town()
   tab = open_tab("/?town=4")
-  for junction, position in solve(town).dials {
-    if junction != town.known { set_dials(tab, "{junction.name()}={numeral(position)}") }
-  }
-
+  light(tab, "4")
   expect tab.count(css(".block.lit")) == 5
   for lot in town.blocks.map(it => it.lot) {
     names = lot.edge().map(junction => junction.name())

@@ -1,5 +1,8 @@
 // What a player does and reads, for the page tests to share.
 import test_tabs { BrowserTab, css }
+import ./rules/phase { numeral }
+import ./rules/samples { town_named }
+import ./rules/solver { solve }
 
 pub fn dial(name: Str) -> Text { ".dial[data-name={name}]" }
 pub fn wire(name: Str) -> Text { ".wire[data-name='{name}']" }
@@ -17,6 +20,14 @@ pub fn set_dials(tab: BrowserTab, settings: Str) {
   for setting in settings.words() {
     touch(tab, dial(setting[..2]))
     tab.click("Position {setting[3..]}")
+  }
+}
+
+// Sets every dial of the open town to its answer. None of them may be right already.
+pub fn light(tab: BrowserTab, slug: Str) {
+  town = town_named(slug)
+  for junction, position in solve(town).dials {
+    if junction != town.known { set_dials(tab, "{junction.name()}={numeral(position)}") }
   }
 }
 

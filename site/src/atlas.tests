@@ -1,0 +1,131 @@
+import json
+import test_tabs { BrowserTab, css, open_tab }
+import ./rules/marks { Marks }
+import ./rules/notebook { Notebook, Sheet }
+import ./rules/samples { at, town_named }
+import ./steps { dial, light, readings, set_dials, touch, wire }
+
+with test_tabs
+
+const ambermouth = "Ambermouth The town for 2027-01-07"
+const lampmouth = "Lampmouth City no. 7"
+
+fn entries(tab: BrowserTab) -> List<Text> { tab.texts(css(".carry-on button")) }
+
+// Opens Towns, reads Carry on, and closes it again.
+fn look_up_entries(tab: BrowserTab) -> List<Text> {
+  tab.click("Towns")
+  found = entries(tab)
+  expect tab.is_visible("Carry on") == not found.is_empty()
+  tab.click("Close")
+  found
+}
+
+// A sheet with one dial of the player's.
+fn begun(slug: Str) -> Sheet {
+  town = town_named(slug)
+  var marks = Marks.start(town)
+  marks.dials[at(if town.known == at("A1") { "B1" } else { "A1" })] = 1
+  Sheet { marks }
+}
+
+test "Carry on leads back to the towns off the tour that have marks, the latest first" {
+  tab = open_tab("/?town=city-7")
+  set_dials(tab, "A1=1")
+  tab.visit("/?town=2027-01-07")
+  touch(tab, dial("A1"))
+  tab.click("Maybe")
+  tab.click("Position 3")
+  tab.visit("/?town=borough-5")
+  tab.click("Hint")
+  tab.visit("/?town=1")
+  set_dials(tab, "B1=1")
+  tab.reload()
+  saved = tab.stored(:unsent, "notebook")
+  tab.click("Towns")
+  expect entries(tab) == [ambermouth, lampmouth]
+  expect tab.is_visible("The last 100 towns off the tour are kept.")
+  tab.click(lampmouth)
+  expect tab.address() == "/?town=city-7" and readings(tab).starts_with("1 . .")
+  expect look_up_entries(tab) == [ambermouth, lampmouth]
+  expect tab.stored(:unsent, "notebook") == saved
+  set_dials(tab, "B1=2")
+  expect look_up_entries(tab) == [lampmouth, ambermouth]
+}
+
+test "a town is listed while it has a mark, until it's first lit" {
+  tab = open_tab("/?town=village-0")
+  touch(tab, wire("A1–B1"))
+  expect look_up_entries(tab) == ["Amberbridge Village no. 0"]
+  tab.click("Start over")
+  expect look_up_entries(tab) == []
+  tab.click("Undo")
+  expect look_up_entries(tab) == ["Amberbridge Village no. 0"]
+  light(tab, "village-0")
+  expect readings(tab) == "1 12 1 5 9 8 2 10 3" and look_up_entries(tab) == []
+  tab.click("Start over")
+  set_dials(tab, "A1=1")
+  expect readings(tab).starts_with("1 ") and look_up_entries(tab) == []
+}
+
+test "Carry on follows another tab while it's open, and works by keyboard" {
+  (tab, other) = (open_tab("/"), open_tab("/?town=city-7"))
+  tab.press_in("Towns", "enter")
+  set_dials(other, "A1=1")
+  expect entries(tab) == [lampmouth]
+  other.visit("/?town=2027-01-07")
+  set_dials(other, "A1=3")
+  expect entries(tab) == [ambermouth, lampmouth]
+  tab.press_in("Capital", "tab")
+  tab.press("tab")
+  expect tab.is_focused(lampmouth)
+  tab.press("enter")
+  expect tab.address() == "/?town=city-7" and readings(tab).starts_with("1 . .")
+}
+
+test "when another tab takes away the focused entry, keys still don't reach the town" {
+  (tab, other) = (open_tab("/"), open_tab("/?town=city-7"))
+  set_dials(other, "A1=1")
+  tab.press("right")
+  tab.click("Towns")
+  tab.focus(lampmouth)
+  other.click("Start over")
+  expect entries(tab) == []
+  tab.press("5")
+  tab.press("escape")
+  expect not tab.is_visible("The tour") and readings(tab) == "12 . . . . ."
+}
+
+// A link to city-07 opens City no. 7, but not with the marks that are saved under that name.
+test "Carry on skips a saved name that names no town" {
+  var notebook = Notebook {}
+  for slug in ["atlantis", "moon-1", "city-7", "city-07", "city-100000", "2027-02-30", ""] {
+    notebook.write(slug, begun("city-7"), false)
+  }
+
+  tab = open_tab("/")
+  tab.store(:unsent, "notebook", json.encode(notebook))
+  expect look_up_entries(tab) == [lampmouth]
+}
+
+test "a hundred entries fit a phone, below the tour and the new towns" {
+  set_time_limit(120s)
+  var notebook = Notebook {}
+  for seed in 0..100 {
+    notebook.write("capital-{seed}", begun("capital-{seed}"), false)
+  }
+
+  tab = open_tab("/?town=capital-100")
+  tab.resize(360, 700)
+  tab.store(:unsent, "notebook", json.encode(notebook))
+  set_dials(tab, "A1=1")
+  tab.click("Towns")
+  expect tab.texts(css(".carry-on small")) == List.filled_by(100, i => "Capital no. {100 - i}")
+  expect not tab.overflows_horizontally(css("html"))
+    and not tab.overflows_horizontally(css(".atlas"))
+  (atlas, list) = (tab.bounding_box(css(".atlas")), tab.bounding_box(css(".carry-on")))
+  expect atlas.x >= 0.0 and atlas.x + atlas.width <= 360.0
+  expect tab.bounding_box("Great Voltham").y < list.y and tab.bounding_box("Capital").y < list.y
+  tab.click("Arcbury Capital no. 1")
+  expect tab.address() == "/?town=capital-1" and tab.count(css(".dial.set")) == 2
+}
