@@ -1,4 +1,5 @@
 import json
+import random
 import test_tabs { BrowserTab, css, open_tab }
 import ./rules/marks { Marks }
 import ./rules/notebook { Notebook, Sheet }
@@ -128,4 +129,63 @@ test "a hundred entries fit a phone, below the tour and the new towns" {
   expect tab.bounding_box("Great Voltham").y < list.y and tab.bounding_box("Capital").y < list.y
   tab.click("Arcbury Capital no. 1")
   expect tab.address() == "/?town=capital-1" and tab.count(css(".dial.set")) == 2
+}
+
+type Action = dial | maybe | arrow | erase | hint | start_over | undo | light | travel
+
+// Each town's slug and entry. The tour's town should never be listed.
+const towns: List<(Text, Text)> = [
+  ("village-0", "Amberbridge Village no. 0"),
+  ("village-1", "Arcbury Village no. 1"),
+  ("village-2", "Coilcombe Village no. 2"),
+  ("2027-01-07", "Ambermouth The town for 2027-01-07"),
+  ("2", ""),
+]
+
+fn act(action: Action, tab: BrowserTab, slug: Str) {
+  match action {
+    :dial => press_on_b2(tab, "1")
+    :maybe => press_on_b2(tab, "m 2 m")
+    :arrow => press_on_b2(tab, "shift+up")
+    :erase => press_on_b2(tab, "backspace")
+    :hint => tab.press("h")
+    :undo => tab.press("ctrl+z")
+    :start_over | :light => {
+      if tab.is_enabled("Start over") { tab.click("Start over") }
+      if action == :light { light(tab, slug) }
+    }
+    :travel => tab.visit("/?town={slug}")
+  }
+}
+
+fn press_on_b2(tab: BrowserTab, keys: Str) {
+  tab.press_in(css("{dial("B2")} [role=button]"), "enter")
+  for key in keys.words() { tab.press(key) }
+}
+
+// What should be listed is read off the player's own tab: a town has marks if it can be started
+// over, and was played if the notebook changed.
+test "whatever is played, Towns leads to just the unfinished towns that were never lit" {
+  set_time_limit(120s)
+  var rng = random.new(each(0..3)), here = 0, listed = List<Text>(), lit = Set<Text>()
+  (player, watcher) = (open_tab("/?town=village-0"), open_tab("/?town=1"))
+  watcher.click("Towns")
+  common: List<Action> = [:dial, :maybe, :arrow, :erase, :start_over, :travel, :travel]
+  actions = common + Action.all
+  for _ in 0..50 {
+    action = actions[rng.below(actions.size)]
+    if action == :travel { here = rng.below(towns.size) }
+    (slug, entry) = towns[here]
+    before = player.stored(:unsent, "notebook")
+    act(action, player, slug)
+    if player.is_visible("Next town") { lit.add(slug) }
+    if player.stored(:unsent, "notebook") != before {
+      listed.retain(other => other != entry)
+      if player.is_enabled("Start over") and not lit.has(slug) and slug != "2" {
+        listed.insert(0, entry)
+      }
+    }
+
+    expect entries(watcher) == listed
+  }
 }
