@@ -7,7 +7,7 @@ A logic puzzle in HTML and SVG. Every generator in a dark town stands at one of 
 - **Press a meter** to point it at the generator that leads.
 - **Hint** gives one deduction, with the reason for it. **Rules** has pictures and the keys.
 
-There's a tour of twelve towns, whose first four teach the game, a town for each day, and random towns in four sizes. A town's address can be shared.
+There's a tour of twelve towns, whose first four teach the game, a town for each day, and random towns in four sizes. A town's address can be shared, and **Carry on**, in Towns, leads back to the daily and random towns that are half done.
 
 It's written in Stet, whose pages are experimental, and has only been tried in Chromium.
 
@@ -25,6 +25,7 @@ It's written in Stet, whose pages are experimental, and has only been tried in C
 - Hints never look at the answer. They retrace the reasoning from the known generator, and correct a wrong mark when they come to it. A hint may also just count along an arrow to set a dial.
 - Red means that marks disagree with a clue or with each other. A few lit windows mean that a block agrees with its own clues, though it may still be wrong for the town.
 - The browser keeps the marks of the whole tour and of the last 100 other towns, and which towns were ever lit, even through a crash. An older town that's still open in a tab keeps its marks there, and its next move saves them again.
+- Carry on lists every kept town off the tour that has a dial, maybe or arrow of the player's and was never lit, the most recently played first. A move, an Undo or a hint counts as play, so a town with only a hint takes one of the 100 places, though it isn't listed. Opening a town or looking at the list changes nothing that's saved.
 - While a dial on the map has the focus, no number key or Backspace changes another dial. While a block is open, they change none. A hint that selects a dial takes the focus there if it was on a dial, and otherwise leaves it alone.
 - A move in another tab clears this tab's Undo for that town. Starting over doesn't reset the count of hints.
 
@@ -85,4 +86,4 @@ Each town is checked as it's made: the solver has to finish it without a guess, 
 
 Saved marks and links name a town by its seed, so a change to the planner or the deductions can change people's towns. rules/pinned.tests is there to catch that.
 
-The page uses Stet's look, icons, dialog, toasts, tooltips, shortcuts and extra/undo. It leaves out extra/zoomable, which would need the drag and the arrow keys that work the dials, so the largest towns are small on a phone. It also leaves out widgets/list_keys, which moves along a list and not over a grid.
+The page uses Stet's look, icons, dialog, toasts, tooltips, shortcuts and extra/undo. It leaves out extra/zoomable, which would need the drag and the arrow keys that work the dials, so the largest towns are small on a phone. It also leaves out widgets/list_keys, which moves along a list and not over a grid. Carry on's entries are a grid of plain buttons, like the rest of Towns, with no columns for extra/data_table to sort.

@@ -24,3 +24,8 @@ h2 { font-size: 1.35rem }
 .tile svg { flex: none; width: 2.75rem; height: 2.3rem; fill: #6478a6 }
 .tile.lit { color: var(--lamp) }
 .tile.lit svg { fill: var(--lamp); filter: drop-shadow(0 0 4px #ffb347) }
+
+/* These are wide enough that a date isn't broken across lines. */
+.carry-on { grid-template-columns: repeat(auto-fill, minmax(12rem, 1fr)) }
+.carry-on .tile { flex-direction: column; align-items: start; gap: 0.2rem }
+.carry-on small { color: var(--faint) }

@@ -3,6 +3,7 @@ import icons { Icon }
 import widgets/dialog
 import ./game
 import ./rules/grid
+import ./rules/notebook { most_sheets }
 import ./rules/places { Place, Scale, Stop }
 import ./travel
 
@@ -13,6 +14,7 @@ pub view Atlas(on.close) {
   }
 
   live lit_count = Stop.all.count(stop => game.has_lit(:tour(stop)))
+  live unfinished = game.unfinished_places()
 
   <dialog.Dialog class="atlas" aria-label="Choose a town" on.close={on.close()}>
     <header>
@@ -49,6 +51,25 @@ pub view Atlas(on.close) {
         />
       }
     </div>
+    if not @unfinished.is_empty() {
+      <header>
+        <hgroup>
+          <h2>"Carry on"</h2>
+          <p>"The last {most_sheets} towns off the tour are kept."</p>
+        </hgroup>
+      </header>
+      <div class="tiles carry-on">
+        for place in @unfinished key place.slug() {
+          <button
+            class="plain tile"
+            aria-current={if game.place == place { "true" }}
+            on.click={visit(place)}
+          >
+            "{place.title()} " <small>{place.subtitle()}</small>
+          </button>
+        }
+      </div>
+    }
   </dialog.Dialog>
 }
 

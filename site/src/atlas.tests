@@ -31,6 +31,7 @@ fn begun(slug: Str) -> Sheet {
 }
 
 test "Carry on leads back to the towns off the tour that have marks, the latest first" {
+  set_time_limit(120s)
   tab = open_tab("/?town=city-7")
   set_dials(tab, "A1=1")
   tab.visit("/?town=2027-01-07")

@@ -43,6 +43,8 @@ pub var is_marking_maybes = false
 
 pub fn has_lit(place: Place) -> Bool { @saved.value.lit.has(place.slug()) }
 
+pub fn unfinished_places() -> List<Place> { @saved.value.unfinished() }
+
 fn first_place() -> Place {
   if Place.from_slug(router.query("town") else "") is some(linked) { return linked }
   Place.from_slug(@saved.value.latest_slug() else "") else :tour(:first_light)

@@ -18,6 +18,12 @@ pub fn Marks.start(town: Town) -> Marks {
   marks
 }
 
+// Whether there's more than the known generator. It doesn't ask for the town, since planning a
+// hundred of those would take seconds.
+pub fn Marks.are_begun(self) -> Bool {
+  @dials.size > 1 or not @arrows.is_empty() or not @maybes.is_empty()
+}
+
 // Setting a dial only hides its maybes, so that a player can try one and then go back.
 pub fn Marks.maybes_at(self, junction: Junction) -> List<Position> {
   if @dials.has(junction) { return [] }

@@ -3,12 +3,12 @@ import json { Json }
 import ./grid { Junction }
 import ./marks { Marks }
 import ./phase { Position }
-import ./places { is_on_tour }
+import ./places { Place, is_on_tour }
 import ./town { Town, Wire }
 
 // There's no end to the random and daily towns, but there is to a browser's storage. The tour's
 // sheets don't count toward this.
-const most_sheets = 100
+pub const most_sheets = 100
 
 pub data Sheet { marks: Marks = Marks {}, hints_given: Size = 0 }
 
@@ -118,3 +118,16 @@ pub fn Notebook.sheet_for(self, slug: Str, town: Town) -> Sheet {
 }
 
 pub fn Notebook.latest_slug(self) -> Text? { @sheets.keys().last() }
+
+// The towns off the tour that have the player's marks and were never lit, the latest first.
+pub fn Notebook.unfinished(self) -> List<Place> {
+  @sheets.keys().reversed().filter_map(slug => @unfinished_place(slug))
+}
+
+fn Notebook.unfinished_place(self, slug: Str) -> Place? {
+  (sheet, place) = (try @sheets.get(slug), try Place.from_slug(slug))
+
+  // Another spelling, such as "city-07", would open the town without this sheet.
+  if place is :tour(_) or place.slug() != slug { return none }
+  if sheet.marks.are_begun() and not @lit.has(slug) { place } else { none }
+}
