@@ -55,9 +55,10 @@ The proofs are about calls that return. They don't say that a search ends, or th
 - While all the marks are right, no meter or block is faulted, and a loop counts only to right positions.
 - If a block's dials are all set and miss one of its clues, it or one of its meters is faulted.
 
-**Saving** (rules/notebook.stet)
+**Saving** (rules/notebook.stet, marks.stet and places.stet)
 - Opening a sheet drops the dials, arrows and maybes that aren't on the town's map, puts the known generator in its place, and drops the arrows if the town is lit. It changes nothing else.
 - Saving a sheet changes no other, and keeps them in the order they were played. Off the tour, the oldest makes way for a 101st. No sheet of the tour is dropped, though telling those by their names is only tested. No town that was lit is forgotten.
+- Carry on has just the kept towns off the tour that were never lit and have more than their known generator marked. Each is there once, the most recently played first, and its address names that same town. This holds for sheets that have their known generator, as all that the page saves do.
 
 ## What's checked as it runs
 
@@ -73,6 +74,7 @@ Each town is checked as it's made: the solver has to finish it without a guess, 
 - What a move does to the marks that it names, the loop's running total, and what turns red when a block is only partly set.
 - That the page passes each move, address and other tab's save to the game, and saves the result. Two tabs play at random beside a plain model, which also covers longer runs of Undo and Redo.
 - That keys change only the focused dial, while the focus and the selection are moved at random.
+- That Towns shows that list, follows another tab's play, saves nothing, and fits a phone with 100 entries.
 - That the first release's notebook is carried over, and that marks don't rely on the storage that a crash can lose.
 - All that the page draws, and its controls: the map, the spiral, keys, dragging, addresses and fitting a phone.
 

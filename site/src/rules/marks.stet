@@ -21,6 +21,10 @@ pub fn Marks.start(town: Town) -> Marks {
 // Whether there's more than the known generator. It doesn't ask for the town, since planning a
 // hundred of those would take seconds.
 pub fn Marks.are_begun(self) -> Bool {
+  claim every town: Town {
+    if @dials.get(town.known) == town.known_position { result == (self != Marks.start(town)) }
+  }
+
   @dials.size > 1 or not @arrows.is_empty() or not @maybes.is_empty()
 }
 

@@ -3,7 +3,7 @@ import json { Json }
 import ./grid { Junction }
 import ./marks { Marks }
 import ./phase { Position }
-import ./places { Place, is_on_tour }
+import ./places { Place, is_on_tour, slug_reads_back }
 import ./town { Town, Wire }
 
 // There's no end to the random and daily towns, but there is to a browser's storage. The tour's
@@ -121,6 +121,20 @@ pub fn Notebook.latest_slug(self) -> Text? { @sheets.keys().last() }
 
 // The towns off the tour that have the player's marks and were never lit, the latest first.
 pub fn Notebook.unfinished(self) -> List<Place> {
+  // No half-done town is left with no way back to it, and no other is listed.
+  claim every place: Place {
+    result.has(place)
+      == (place is not :tour(_)
+        and not @lit.has(place.slug())
+        and @sheets.get(place.slug()) is some(sheet)
+        and sheet.marks.are_begun())
+  }
+
+  // Each is listed once, and before those that were played earlier.
+  claim result.map(place => place.slug())
+    == @sheets.keys().reversed().filter(slug => @unfinished_place(slug) is not none)
+
+  prove every place: Place { Place.from_slug(place.slug()) == place } by { slug_reads_back(place) }
   @sheets.keys().reversed().filter_map(slug => @unfinished_place(slug))
 }
 

@@ -119,5 +119,7 @@ pub fn Place.from_slug(slug: Str) -> Place? {
   Stop.all.map(stop => Place.tour(stop)).first_where(place => place.slug() == slug)
 }
 
+pub proof fn slug_reads_back(place: Place) { claim Place.from_slug(place.slug()) == place }
+
 // A date has hyphens, and so has a random town's slug.
 pub fn is_on_tour(slug: Str) -> Bool { not slug.has('-') }
