@@ -36,6 +36,12 @@ test "keys point a meter, and go round the blocks beside a dial" {
   expect tab.texts(css(".bench h2")) == ["Block A1–B2"] and readings(tab) == "12 . . . . ."
 }
 
+test "Backspace erases nothing while a block is open" {
+  tab = open_tab("/")
+  press_all(tab, "right 1 b backspace")
+  expect tab.texts(css(".bench h2")) == ["Block A1–B2"] and readings(tab) == "12 1 . . . ."
+}
+
 test "a number that's held down sets its dial once" {
   tab = open_tab("/")
   tab.press("right")

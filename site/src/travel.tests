@@ -1,8 +1,8 @@
-import test_tabs { css, open_tab, wait }
+import test_tabs { css, open_blank_tab, open_tab, wait }
 import time
 import ./rules/phase { numeral }
 import ./rules/samples { town_named }
-import ./steps { block, dial, first_answer, readings, set_dials, touch, wire }
+import ./steps { block, dial, first_answer, light, readings, set_dials, touch, wire }
 
 with test_tabs
 
@@ -84,6 +84,25 @@ test "today's town is another one tomorrow" {
   tab.click("Towns")
   tab.click("Today's town")
   expect tab.texts(css(".gap")) != meters
+}
+
+// A tab's clock starts at 09:00 UTC on 2027-03-01.
+test "today's town goes by the player's own date" {
+  (zone, date) = each(("Pacific/Honolulu", "2027-02-28"), ("UTC", "2027-03-01"))
+  tab = open_blank_tab()
+  tab.set_time_zone(zone)
+  tab.visit("/")
+  tab.click("Towns")
+  tab.click("Today's town")
+  expect tab.address() == "/?town={date}"
+}
+
+test "after the tour's last town comes a random Capital" {
+  set_time_limit(120s)
+  tab = open_tab("/?town=12")
+  light(tab, "12")
+  tab.click("Next town")
+  expect tab.address().starts_with("/?town=capital-") and tab.count(css(".dial")) == 30
 }
 
 test "a link that names no town says so" {
