@@ -74,7 +74,7 @@ Each town is checked as it's made: the solver has to finish it without a guess, 
 - What a move does to the marks that it names, the loop's running total, and what turns red when a block is only partly set.
 - That the page passes each move, address and other tab's save to the game, and saves the result. Two tabs play at random beside a plain model, which also covers longer runs of Undo and Redo.
 - That keys change only the focused dial, while the focus and the selection are moved at random.
-- That Towns shows that list, follows another tab's play, saves nothing, and fits a phone with 100 entries.
+- That Towns draws Carry on, follows another tab's play, saves nothing, and fits a phone with 100 entries.
 - That the first release's notebook is carried over, and that marks don't rely on the storage that a crash can lose.
 - All that the page draws, and its controls: the map, the spiral, keys, dragging, addresses and fitting a phone.
 
