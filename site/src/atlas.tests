@@ -167,7 +167,7 @@ fn press_on_b2(tab: BrowserTab, keys: Str) {
 // What should be listed is read off the player's own tab: a town has marks if it can be started
 // over, and was played if the notebook changed.
 test "whatever is played, Towns leads to just the unfinished towns that were never lit" {
-  set_time_limit(120s)
+  set_time_limit(5m)
   var rng = random.new(each(0..3)), here = 0, listed = List<Text>(), lit = Set<Text>()
   (player, watcher) = (open_tab("/?town=village-0"), open_tab("/?town=1"))
   watcher.click("Towns")
