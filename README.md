@@ -5,9 +5,10 @@ A logic puzzle in HTML and SVG. Every generator in a dark town stands at one of 
 - **Select a block** to choose the signs of its steps, and watch them wind round a dial. Once the loop closes, one button sets its dials.
 - **Select a dial** to set it or to mark its maybes. A mouse can also drag its hand.
 - **Press a meter** to point it at the generator that leads.
+- **Suppose** opens a trial, whose marks you then **Keep** or **Drop**.
 - **Hint** gives one deduction, with the reason for it. **Rules** has pictures and the keys.
 
-There's a tour of twelve towns, whose first four teach the game, a town for each day, and random towns in four sizes. A town's address can be shared, and **Carry on**, in Towns, leads back to the daily and random towns that are half done.
+There's a tour of twelve towns, whose first four teach the game, a town for each day, and random towns in four sizes. Hard towns come in three sizes, after a lesson called Crossed Wires. A town's address can be shared, and **Carry on**, in Towns, leads back to the towns off the tour that are half done.
 
 It's written in Stet, whose pages are experimental, and has only been tried in Chromium.
 
@@ -23,9 +24,14 @@ It's written in Stet, whose pages are experimental, and has only been tried in C
 - Every town has one answer, which can be reached without a guess. It usually starts from a block that shows a turn, beside the known generator. If a meter of 0 touches that generator, the first such block may be elsewhere. The advice under the map then says to copy the generator across that meter first.
 - A hint settles which generator leads only when the opposite choice conflicts with a shown loop or dial. The brief doesn't say whether a block with no number is a shown loop. Here it counts only once one of its dials is set, and the hint names that dial.
 - Hints never look at the answer. They retrace the reasoning from the known generator, and correct a wrong mark when they come to it. A hint may also just count along an arrow to set a dial.
+- A *plain step* is one arrow or dial that follows straight from the marks. A *supposition* points one meter, takes at most six plain steps, and reaches a conflict, which settles that meter the other way. The conflict is a shown loop that can't close, or a meter whose gap or arrow disagrees with its two dials.
+- A hard town can be finished by plain steps and suppositions, never one inside another. Plain steps alone can't finish it, even if every block with no number counts as a shown loop. Every other town needs only plain steps.
+- A hint uses a supposition only when its reasoning has no plain step left, and gives no step that the conflict doesn't need. It's one hint, and pencilling it in draws only its conclusion.
+- Drop brings back exactly the marks from when Suppose was pressed. Keep, Start over and lighting the town also end a trial. Suppose, Keep and Drop are moves, for Undo and for other tabs, and a trial is saved with the marks. Hints treat supposed marks like any others.
+- A mark is supposed if it differs from what was there when the trial opened, so one that's changed and changed back isn't. A meter that's pointed by its two dials counts as an arrow.
 - Red means that marks disagree with a clue or with each other. A few lit windows mean that a block agrees with its own clues, though it may still be wrong for the town.
 - The browser keeps the marks of the whole tour and of the last 100 other towns, and which towns were ever lit, even through a crash. An older town that's still open in a tab keeps its marks there, and its next move saves them again.
-- Carry on lists every kept town off the tour that has a dial, maybe or arrow of the player's and was never lit, the most recently played first. A move, an Undo or a hint counts as play, so a town with only a hint takes one of the 100 places, though it isn't listed. Opening a town or looking at the list changes nothing that's saved.
+- Carry on lists every kept town off the tour that has a dial, maybe or arrow of the player's, or one that Drop would bring back, and was never lit, the most recently played first. A move, an Undo or a hint counts as play, so a town with only a hint takes one of the 100 places, though it isn't listed. Opening a town or looking at the list changes nothing that's saved.
 - While a dial on the map has the focus, no number key or Backspace changes another dial. While a block is open, they change none. A hint that selects a dial takes the focus there if it was on a dial, and otherwise leaves it alone.
 - A move in another tab clears this tab's Undo for that town. Starting over doesn't reset the count of hints.
 
