@@ -35,10 +35,10 @@ test "a block with no number names the dial that its loop has to come back to" {
 
 test "in random towns, every hint can be explained, and following it turns nothing red" {
   town = Place.random(Scale.all[each(0..4)], each(0..5)).town()
-  var marks = Marks.start(town)
+  var marks = Marks.start(town), before_trial: Marks? = none
   while next_hint(town, marks) is some(hint) {
     expect not reason(hint, town).is_empty()
-    pencil_in(hint.deduction).make(town, edit marks)
+    pencil_in(hint.deduction).make(town, edit marks, edit before_trial)
     expect not town.wires.any(wire => marks.is_faulty(wire))
     expect not town.blocks.any(block => outcome(block, town, marks).is_wrong())
   }
@@ -68,7 +68,7 @@ test "the reader refuses a figure that isn't the map's, and a conflict that isn'
 
 test "every hint's words are true to the map and make their case, whatever was marked on it" {
   set_time_limit(120s)
-  var seen = Set<Argument>()
+  var seen = Set<Argument>(), before_trial: Marks? = none
   for seed in 0..80 {
     town = Place.random(Scale.all[seed % 4], seed).town()
     var marks = if seed < 20 {
@@ -80,7 +80,7 @@ test "every hint's words are true to the map and make their case, whatever was m
     while next_hint(town, marks) is some(hint) {
       words = "{conclusion(hint.deduction)} {reason(hint, town)}"
       seen.add(Reader { town, marks }.accept(words) else panic("with seed {seed}: {words}"))
-      pencil_in(hint.deduction).make(town, edit marks)
+      pencil_in(hint.deduction).make(town, edit marks, edit before_trial)
     }
 
     expect town.is_solved_by(marks.dials)

@@ -14,12 +14,18 @@ pub type Move =
   | draw_arrow(Wire, Step)
   | erase_arrow(Wire)
   | start_over
+  | suppose
+  | keep
+  | drop
 
-pub fn Move.make(self, town: Town, edit marks: Marks) {
+// While a trial is open, `before_trial` has the marks from when it opened.
+pub fn Move.make(self, town: Town, edit marks: Marks, edit before_trial: Marks?) {
+  proved require marks.dials.get(town.known) == town.known_position
+  proved require is_proper_trial(before_trial, town, marks)
+  claim is_proper_trial(before_trial, town, marks)
+
   // The known generator can't be moved or erased.
-  claim if old marks.dials.get(town.known) == town.known_position {
-    marks.dials.get(town.known) == town.known_position
-  }
+  claim marks.dials.get(town.known) == town.known_position
 
   // A stray click can't put the lights out.
   claim if town.is_solved_by(old marks.dials) and self is not :start_over {
@@ -27,6 +33,18 @@ pub fn Move.make(self, town: Town, edit marks: Marks) {
   }
 
   claim if self is :start_over { marks == Marks.start(town) }
+
+  // A trial remembers the marks that it opened with, until one of four things ends it.
+  claim if self is :keep | :drop | :start_over or town.is_solved_by(marks.dials) {
+    before_trial is none
+  } else if self is :suppose and old before_trial is none {
+    identical(before_trial, some(old marks))
+  } else {
+    identical(before_trial, old before_trial)
+  }
+
+  claim if self is :suppose | :keep { identical(marks, old marks) }
+  claim if self is :drop { identical(marks, old before_trial else old marks) }
 
   // Any other move leaves the rest of the player's work alone, unless it lights the town.
   claim every junction: Junction {
@@ -53,18 +71,30 @@ pub fn Move.make(self, town: Town, edit marks: Marks) {
     :toggle_maybe(junction, position) => marks.toggle_maybe(junction, position)
     :draw_arrow(wire, step) => marks.draw_arrow(wire, step)
     :erase_arrow(wire) => marks.erase_arrow(wire)
-    :start_over => marks = Marks.start(town)
+    :start_over => (marks, before_trial) = (Marks.start(town), none)
+    :suppose => if before_trial is none { before_trial = copy marks }
+    :keep => before_trial = none
+    :drop => if before_trial.take() is some(before) { marks = before }
   }
 
   // The dials now tell which way every meter points, even where the player's arrow was wrong.
-  if town.is_solved_by(marks.dials) { marks = Marks { dials: marks.dials } }
+  if town.is_solved_by(marks.dials) { (marks, before_trial) = (Marks { dials: marks.dials }, none) }
+}
+
+// Only an unlit town has a trial, and Drop neither lights it nor moves its known generator.
+pub spec fn is_proper_trial(before_trial: Marks?, town: Town, marks: Marks) -> Bool {
+  if before_trial is some(before) {
+    before.dials.get(town.known) == town.known_position
+      and not town.is_solved_by(before.dials)
+      and not town.is_solved_by(marks.dials)
+  }
 }
 
 spec fn Move.is_about_dial(self, junction: Junction) -> Bool {
   match self {
     :set_dial(named, _) | :erase_dial(named) | :toggle_maybe(named, _) => junction == named
     :set_dials(landings) => landings.any(landing => landing.junction == junction)
-    else => self is :start_over
+    else => self is :start_over | :drop
   }
 }
 
@@ -72,14 +102,14 @@ spec fn Move.is_about_maybe(self, maybe: (Junction, Position)) -> Bool {
   match self {
     :erase_dial(junction) => maybe.0 == junction
     :toggle_maybe(junction, position) => maybe == (junction, position)
-    else => self is :start_over
+    else => self is :start_over | :drop
   }
 }
 
 spec fn Move.is_about_arrow(self, arrow: Wire) -> Bool {
   match self {
     :draw_arrow(wire, _) | :erase_arrow(wire) => arrow == wire or arrow == wire.reversed()
-    else => self is :start_over
+    else => self is :start_over | :drop
   }
 }
 

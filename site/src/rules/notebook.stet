@@ -2,6 +2,7 @@
 import json { Json }
 import ./grid { Junction }
 import ./marks { Marks }
+import ./moves { is_proper_trial }
 import ./phase { Position }
 import ./places { Place, is_on_tour, slug_reads_back }
 import ./town { Town, Wire }
@@ -10,7 +11,8 @@ import ./town { Town, Wire }
 // sheets don't count toward this.
 pub const most_sheets = 100
 
-pub data Sheet { marks: Marks = Marks {}, hints_given: Size = 0 }
+// While a trial is open, `before_trial` has the marks that Drop brings back.
+pub data Sheet { marks: Marks = Marks {}, hints_given: Size = 0, before_trial: Marks? = none }
 
 // `sheets` has the towns that were played most recently, oldest first. `lit` has every town that
 // has ever been solved.
@@ -87,39 +89,63 @@ proof fn count_without(slugs: [Text], gone: Str) {
 // What's saved may have been changed by hand, so this keeps only the marks that suit the town.
 pub fn Notebook.sheet_for(self, slug: Str, town: Town) -> Sheet {
   claim result.marks.dials.get(town.known) == town.known_position
+  claim is_proper_trial(result.before_trial, town, result.marks)
 
-  // It drops whatever isn't on this town's map, and a lit town's arrows. It loses nothing else.
   spec saved = @sheets.get(slug) else Sheet {}
-  spec is_lit = town.is_solved_by(result.marks.dials)
   claim result.hints_given == saved.hints_given
-  claim every arrow: Wire {
-    result.marks.arrows.has(arrow)
-      == (saved.marks.arrows.has(arrow) and town.has_wire(arrow) and not is_lit)
+  claim keep_what_suits(result.marks, saved.marks, town)
+
+  // A trial stays open unless the town is lit, or Drop would light it.
+  claim if result.before_trial is some(kept) {
+    saved.before_trial is some(before) and keep_what_suits(kept, before, town)
+  } else if saved.before_trial is some(before) {
+    town.is_solved_by(result.marks.dials) or town.is_solved_by(suited(before, town).dials)
   }
 
-  claim every junction: Junction {
-    if junction != town.known {
-      result.marks.dials.get(junction)
-        == if town.has(junction) { saved.marks.dials.get(junction) } else { none }
+  sheet = @sheets.get(slug) else Sheet {}
+  marks = suited(sheet.marks, town)
+  var before_trial = sheet.before_trial.map(before => suited(before, town))
+  if before_trial is some(before)
+      and (town.is_solved_by(marks.dials) or town.is_solved_by(before.dials)) {
+    before_trial = none
+  }
+
+  Sheet { marks, hints_given: sheet.hints_given, before_trial }
+}
+
+fn suited(take marks: Marks, town: Town) -> Marks {
+  claim result.dials.get(town.known) == town.known_position
+  claim keep_what_suits(result, old marks, town)
+
+  marks.dials.retain((junction, _) => town.has(junction))
+  marks.arrows.retain(arrow => town.has_wire(arrow))
+  marks.maybes.retain(maybe => town.has(maybe.0))
+  marks.dials[town.known] = town.known_position
+  if town.is_solved_by(marks.dials) { marks.arrows.clear() }
+  marks
+}
+
+// They drop whatever isn't on this town's map, and a lit town's arrows. They lose nothing else.
+spec fn keep_what_suits(marks: Marks, saved: Marks, town: Town) -> Bool {
+  is_lit = town.is_solved_by(marks.dials)
+  (every arrow: Wire {
+    marks.arrows.has(arrow) == (saved.arrows.has(arrow) and town.has_wire(arrow) and not is_lit)
+  })
+    and (every junction: Junction {
+      if junction != town.known {
+        marks.dials.get(junction)
+          == if town.has(junction) { saved.dials.get(junction) } else { none }
+      }
+    })
+    and every maybe: (Junction, Position) {
+      marks.maybes.has(maybe) == (saved.maybes.has(maybe) and town.has(maybe.0))
     }
-  }
-
-  claim every maybe: (Junction, Position) {
-    result.marks.maybes.has(maybe) == (saved.marks.maybes.has(maybe) and town.has(maybe.0))
-  }
-
-  var sheet = @sheets.get(slug) else Sheet {}
-  sheet.marks.dials.retain((junction, _) => town.has(junction))
-  sheet.marks.arrows.retain(arrow => town.has_wire(arrow))
-  sheet.marks.maybes.retain(maybe => town.has(maybe.0))
-  sheet.marks.dials[town.known] = town.known_position
-  if town.is_solved_by(sheet.marks.dials) { sheet.marks.arrows.clear() }
-  sheet
 }
 
 pub fn Notebook.latest_slug(self) -> Text? { @sheets.keys().last() }
 
-// The towns off the tour that have the player's marks and were never lit, the latest first.
+// The towns off the tour that have the player's marks and were never lit, the latest first. Marks
+// that Drop would bring back count too.
 pub fn Notebook.unfinished(self) -> List<Place> {
   // No half-done town is left with no way back to it, and no other is listed.
   claim every place: Place {
@@ -127,7 +153,8 @@ pub fn Notebook.unfinished(self) -> List<Place> {
       == (place is not :tour(_)
         and not @lit.has(place.slug())
         and @sheets.get(place.slug()) is some(sheet)
-        and sheet.marks.are_begun())
+        and (sheet.marks.are_begun()
+          or (sheet.before_trial is some(before) and before.are_begun())))
   }
 
   // Each is listed once, and before those that were played earlier.
@@ -143,5 +170,6 @@ fn Notebook.unfinished_place(self, slug: Str) -> Place? {
 
   // Another spelling, such as "city-07", would open the town without this sheet.
   if place is :tour(_) or place.slug() != slug { return none }
-  if sheet.marks.are_begun() and not @lit.has(slug) { place } else { none }
+  is_begun = sheet.marks.are_begun() or (sheet.before_trial?.are_begun() else false)
+  if is_begun and not @lit.has(slug) { place } else { none }
 }

@@ -1,4 +1,4 @@
-import ./samples { at, dials_of, pair_of_blocks, wire_between }
+import ./samples { at, dials_of, pair_answer, pair_of_blocks, wire_between }
 
 test "a full notebook drops the town that was played longest ago, but remembers that it was lit" {
   var notebook = Notebook {}
@@ -40,4 +40,18 @@ test "a saved maybe is kept only if its generator is in the town" {
   for name in ["C2", "D2"] { marks.toggle_maybe(at(name), 3) }
   notebook.write("1", Sheet { marks }, false)
   expect notebook.sheet_for("1", pair_of_blocks()).marks.maybes.keys() == [(at("C2"), 3)]
+}
+
+test "what Drop would bring back is mended too" {
+  var notebook = Notebook {}
+  notebook.write("1", Sheet { before_trial: Marks { dials: dials_of("5 4 ? 9") } }, false)
+  expect notebook.sheet_for("1", pair_of_blocks()).before_trial?.dials == dials_of("12 4")
+}
+
+test "a saved trial is closed if its town is lit, or if Drop would light it" {
+  (lit, unlit) = (Marks { dials: dials_of(pair_answer) }, Marks { dials: dials_of("12 4") })
+  (marks, before) = each((lit, unlit), (unlit, lit))
+  var notebook = Notebook {}
+  notebook.write("1", Sheet { marks, before_trial: before }, false)
+  expect notebook.sheet_for("1", pair_of_blocks()) == Sheet { marks }
 }

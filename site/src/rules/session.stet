@@ -4,7 +4,7 @@ import extra/undo { History }
 import ./fairness { is_fair }
 import ./hints { Hint, next_hint }
 import ./marks { Marks }
-import ./moves { Move }
+import ./moves { Move, is_proper_trial }
 import ./notebook { Notebook, Sheet }
 import ./places { Place }
 import ./town { Town }
@@ -14,13 +14,18 @@ pub type Board {
   pub readonly place: Place,
   pub readonly town: Frozen<Town>,
   pub readonly marks: Marks,
+  pub readonly before_trial: Marks?,  // What Drop brings back, while a trial is open.
 }
   claim is_fair(@town.value)
   claim @marks.dials.get(@town.known) == @town.known_position
+  claim is_proper_trial(@before_trial, @town.value, @marks)
   // A lit town can't be edited, so it must have nothing left to correct.
   claim if @town.is_solved_by(@marks.dials) {
     every wire in @town.wires { not @marks.is_faulty(wire) }
   }
+
+// All that a move can change.
+spec fn Board.work(self) -> (Marks, Marks?) { (@marks, @before_trial) }
 
 pub type Session {
   pub readonly board: Board,
@@ -37,11 +42,13 @@ pub fn Session.open(place: Place, notebook: Notebook) -> Session {
   claim not result.can_undo() and not result.can_redo()
 
   town = place.town()
-  Sheet { marks, hints_given } = notebook.sheet_for(place.slug(), town)
-  Session { board: Board { place, town: Frozen.of(town), marks }, hints_given }
+  Sheet { marks, hints_given, before_trial } = notebook.sheet_for(place.slug(), town)
+  Session { board: Board { place, town: Frozen.of(town), marks, before_trial }, hints_given }
 }
 
-pub fn Session.sheet(self) -> Sheet { Sheet { marks: @board.marks, hints_given: @hints_given } }
+pub fn Session.sheet(self) -> Sheet {
+  Sheet { marks: @board.marks, hints_given: @hints_given, before_trial: @board.before_trial }
+}
 
 pub fn Session.can_undo(self) -> Bool { @history.can_undo() }
 
@@ -49,25 +56,31 @@ pub fn Session.can_redo(self) -> Bool { @history.can_redo() }
 
 // This and the next three return whether there's anything to save.
 pub fn Session.play(edit self, move: Move) -> Bool {
-  claim @board.marks == marks_after(move, old @board)
-  claim result == (@board.marks != old @board.marks)
-  claim identical(@board, Board { ..old @board, marks: @board.marks })
+  claim @board.work() == work_after(move, old @board)
+  claim result == (@board.work() != old @board.work())
+  claim identical(@board, Board {
+    ..old @board,
+    marks: @board.marks,
+    before_trial: @board.before_trial,
+  })
 
-  // Not even starting over resets the count of hints.
+  // Not even starting over or Drop resets the count of hints.
   claim @hints_given == old @hints_given
 
-  marks = marks_after(move, @board)
-  if marks == @board.marks { return false }
+  (marks, before_trial) = work_after(move, @board)
+  if marks == @board.marks and before_trial == @board.before_trial { return false }
   @history.record(@board)
-  @board = Board { ..@board, marks }
-  @hint = none
+  @board = Board { ..@board, marks, before_trial }
+
+  // A player may open a trial in order to try out the hint.
+  if move is not :suppose | :keep { @hint = none }
   true
 }
 
-fn marks_after(move: Move, board: Board) -> Marks {
-  var marks = board.marks
-  move.make(board.town.value, edit marks)
-  marks
+fn work_after(move: Move, board: Board) -> (Marks, Marks?) {
+  var marks = board.marks, before_trial = board.before_trial
+  move.make(board.town.value, edit marks, edit before_trial)
+  (marks, before_trial)
 }
 
 pub fn Session.undo(edit self) -> Bool {
@@ -107,20 +120,25 @@ pub fn Session.ask_for_hint(edit self) -> Bool {
 pub fn Session.catch_up(edit self, notebook: Notebook) {
   spec slug = old @board.place.slug()
   claim if notebook.sheets.has(slug) { @sheet() == notebook.sheet_for(slug, @board.town.value) }
-  claim identical(@board, Board { ..old @board, marks: @board.marks })
+  claim identical(@board, Board {
+    ..old @board,
+    marks: @board.marks,
+    before_trial: @board.before_trial,
+  })
 
-  // A tab loses its marks, its hint or its Undo only to other marks that were saved for its town.
+  // A tab loses its marks, its hint or its Undo only to another's moves in its town.
   claim identical(self, Session { ..old self, hints_given: @hints_given })
-    or (notebook.sheets.has(slug) and @board.marks != old @board.marks)
+    or (notebook.sheets.has(slug) and @board.work() != old @board.work())
 
   // Otherwise Undo would erase what the other tab did.
-  claim if @board.marks != old @board.marks { not @can_undo() and not @can_redo() }
+  claim if @board.work() != old @board.work() { not @can_undo() and not @can_redo() }
 
   if not notebook.sheets.has(@board.place.slug()) { return }
-  Sheet { marks, hints_given } = notebook.sheet_for(@board.place.slug(), @board.town.value)
+  Sheet { marks, hints_given, before_trial } =
+    notebook.sheet_for(@board.place.slug(), @board.town.value)
   @hints_given = hints_given
-  if marks != @board.marks {
-    self = Session { board: Board { ..@board, marks }, hints_given }
+  if marks != @board.marks or before_trial != @board.before_trial {
+    self = Session { board: Board { ..@board, marks, before_trial }, hints_given }
   }
 }
 
