@@ -11,6 +11,7 @@
   --lamp: #ffc857;
   --copper: #e9a765;
   --pencil: #8fdcf2;
+  --supposed: #f5b0e6;
   --loop: #b9a2ff;
   --hint: #7fe8b5;
   --fault: #ff7d7d;

@@ -17,6 +17,7 @@ h1 span { color: var(--lamp); font-style: italic }
   display: grid;
   grid-template:
     "heading toolbar" auto
+    "town    trial" auto
     "town    bench" minmax(0, 1fr)
     "caption bench" auto
     / minmax(0, 1fr) 22rem;
@@ -52,6 +53,6 @@ h1 span { color: var(--lamp); font-style: italic }
   .masthead button { padding-inline: 0.6rem }
   .masthead :global(svg) { display: none }
   h1 { font-size: 1.05rem }
-  .desk { grid-template: "heading" "town" "toolbar" "caption" "bench" / minmax(0, 1fr); gap: 0.5rem }
+  .desk { grid-template: "heading" "town" "toolbar" "trial" "caption" "bench" / minmax(0, 1fr); gap: 0.5rem }
   .heading h2 { font-size: 1.3rem }
 }

@@ -13,6 +13,7 @@ import ./keys
 import ./map/town_map { TownMap }
 import ./rules/walk { outcome }
 import ./toolbar { Toolbar }
+import ./trial_bar { TrialBar }
 
 // The site works from any folder.
 const config = site.Config { base: "./" }
@@ -24,6 +25,7 @@ view Page() {
       <TownHeading/>
       <div class="town"><TownMap key={game.place.slug()}/></div>
       <Toolbar/>
+      <TrialBar/>
       <Caption/>
       <Workbench/>
     </main>

@@ -70,6 +70,23 @@ test "a town is listed while it has a mark, until it's first lit" {
   expect readings(tab).starts_with("1 ") and look_up_entries(tab) == []
 }
 
+test "Carry on counts the marks that Drop would bring back" {
+  tab = open_tab("/?town=village-0")
+  tab.click("Suppose")
+  expect look_up_entries(tab) == []
+  tab.click("Drop")
+  set_dials(tab, "A1=1")
+  tab.click("Suppose")
+  tab.click("Erase")
+  expect look_up_entries(tab) == ["Amberbridge Village no. 0"]
+  tab.click("Keep")
+  expect look_up_entries(tab) == []
+  tab.click("Undo")
+  expect look_up_entries(tab) == ["Amberbridge Village no. 0"]
+  tab.click("Drop")
+  expect readings(tab).starts_with("1 ")
+}
+
 test "Carry on follows another tab while it's open, and works by keyboard" {
   (tab, other) = (open_tab("/"), open_tab("/?town=city-7"))
   tab.press_in("Towns", "enter")

@@ -33,7 +33,8 @@ pub live marks = @current.board.marks
 pub live hint = @current.hint
 pub live hints_given = @current.hints_given
 pub live is_lit = @town.is_solved_by(@marks.dials)
-pub live is_untouched = @marks == Marks.start(@town)
+pub live is_in_trial = @current.board.before_trial is not none
+pub live is_untouched = @marks == Marks.start(@town) and not @is_in_trial
 pub live can_undo = @current.can_undo()
 pub live can_redo = @current.can_redo()
 

@@ -20,6 +20,9 @@ type Action =
   | maybe
   | next_block
   | hint
+  | suppose
+  | keep
+  | drop
   | undo
   | redo
 
@@ -31,6 +34,9 @@ const single_commands: List<Command<Action>> = [
   Command { id: :maybe, label: "Mark maybes, or stop", keys: "m" },
   Command { id: :erase, label: "Erase the dial", keys: "backspace" },
   Command { id: :hint, label: "Hint", keys: "h" },
+  Command { id: :suppose, label: "Suppose: open a trial", keys: "s" },
+  Command { id: :keep, label: "Keep the trial's marks", keys: "k" },
+  Command { id: :drop, label: "Drop the trial's marks", keys: "d" },
   Command { id: :undo, label: "Undo", keys: "mod+z" },
   Command { id: :redo, label: "Redo", keys: "mod+shift+z" },
 ]
@@ -67,6 +73,9 @@ pub fn press(event: KeyEvent) {
     :maybe => game.toggle_maybes()
     :next_block => open_next_block()
     :hint => game.ask_for_hint()
+    :suppose => game.play(:suppose)
+    :keep => game.play(:keep)
+    :drop => game.play(:drop)
     :undo => game.undo_move()
     :redo => game.redo_move()
   }

@@ -11,39 +11,44 @@ with test_tabs
 
 const titles: List<Text> = ["First Light", "Candlewick"]
 
-type Action = turn_dial | undo | redo | start_over | hint | travel | reload
+type Action = turn_dial | suppose | keep | drop | undo | redo | start_over | hint | travel | reload
+
+data ModelSheet { dials: Dials, opened_with: Dials? = none }
 
 // `town` is a position in `titles`.
 data ModelTab {
   town: Int,
-  past: List<Dials> = [],
-  future: List<Dials> = [],
+  past: List<ModelSheet> = [],
+  future: List<ModelSheet> = [],
   has_hint: Bool = false,
 }
 
-data Model { towns: List<Town>, sheets: List<Dials>, tabs: List<ModelTab> }
+data Model { towns: List<Town>, sheets: List<ModelSheet>, tabs: List<ModelTab> }
 
-fn blank(town: Town) -> Dials { Map.of_pairs([(town.known, town.known_position)]) }
+fn blank(town: Town) -> ModelSheet {
+  ModelSheet { dials: Map.of_pairs([(town.known, town.known_position)]) }
+}
 
 // Every tab that's in this town loses its hint, and the other one its history too.
-fn Model.show(edit self, who: Int, dials: Dials) {
+fn Model.show(edit self, who: Int, sheet: ModelSheet) {
   town = @tabs[who].town
-  @sheets[town] = dials
+  @sheets[town] = sheet
   @tabs[who].has_hint = false
   if @tabs[1 - who].town == town { @tabs[1 - who] = ModelTab { town } }
 }
 
-fn Model.move(edit self, who: Int, dials: Dials) {
+fn Model.move(edit self, who: Int, sheet: ModelSheet) {
   before = @sheets[@tabs[who].town]
-  if dials == before { return }
+  if sheet == before { return }
   @tabs[who].past.push(before)
   @tabs[who].future.clear()
-  @show(who, dials)
+  @show(who, sheet)
 }
 
 fn act(action: Action, tab: BrowserTab, who: Int, edit model: Model, edit rng: random.Rng) {
   here = model.tabs[who].town
-  (town, dials) = (model.towns[here], model.sheets[here])
+  (town, sheet) = (model.towns[here], model.sheets[here])
+  dials = sheet.dials
   match action {
     :turn_dial => {
       // With only these hours no town is lit, and a key often takes a dial back.
@@ -57,21 +62,32 @@ fn act(action: Action, tab: BrowserTab, who: Int, edit model: Model, edit rng: r
         turned[junction] = hour
       }
 
-      if junction != town.known { model.move(who, turned) }
+      if junction != town.known { model.move(who, ModelSheet { ..sheet, dials: turned }) }
+    }
+    :suppose | :keep => {
+      tab.press(action.name[..1])
+      had_hint = model.tabs[who].has_hint
+      opened_with = if action == :keep { none } else { some(sheet.opened_with else dials) }
+      model.move(who, ModelSheet { dials, opened_with })
+      model.tabs[who].has_hint = had_hint
+    }
+    :drop => {
+      tab.press("d")
+      model.move(who, ModelSheet { dials: sheet.opened_with else dials })
     }
     :undo => {
       tab.press("ctrl+z")
       earlier = model.tabs[who].past.pop() else return
-      model.tabs[who].future.push(dials)
+      model.tabs[who].future.push(sheet)
       model.show(who, earlier)
     }
     :redo => {
       tab.press("ctrl+shift+z")
       later = model.tabs[who].future.pop() else return
-      model.tabs[who].past.push(dials)
+      model.tabs[who].past.push(sheet)
       model.show(who, later)
     }
-    :start_over => if dials != blank(town) {
+    :start_over => if sheet != blank(town) {
       tab.click("Start over")
       model.move(who, blank(town))
     }
@@ -92,10 +108,12 @@ fn act(action: Action, tab: BrowserTab, who: Int, edit model: Model, edit rng: r
 }
 
 fn compare(tab: BrowserTab, expected: ModelTab, model: Model) {
-  (town, dials) = (model.towns[expected.town], model.sheets[expected.town])
+  town = model.towns[expected.town]
+  ModelSheet { dials, opened_with } = model.sheets[expected.town]
   hours = town.junctions().map(it => dials.get(it).map(hour => "{(hour + 11) % 12 + 1}") else ".")
   expect tab.texts(css(".heading h2")) == [titles[expected.town]]
   expect readings(tab) == hours.join(" ")
+  expect tab.is_visible("Drop") == (opened_with is not none)
   expect tab.is_disabled("Undo") == expected.past.is_empty()
   expect tab.is_disabled("Redo") == expected.future.is_empty()
   expect tab.count(css(".hint")) == Int(expected.has_hint)
@@ -105,7 +123,7 @@ fn compare(tab: BrowserTab, expected: ModelTab, model: Model) {
   }
 }
 
-test "two tabs agree with a plain model of moves, Undo, Redo, hints, travel and reloads" {
+test "two tabs agree with a plain model of moves, trials, Undo, Redo, hints, travel and reloads" {
   set_time_limit(120s)
   var rng = random.new(each(0..4)), who = 0
   towns: List<Town> = [town_named("1"), town_named("2")]
@@ -113,7 +131,7 @@ test "two tabs agree with a plain model of moves, Undo, Redo, hints, travel and 
   tabs = [open_tab("/?town=1"), open_tab("/?town=1")]
 
   // Each tab has a long turn, mostly of moves, so that a history builds up.
-  common: List<Action> = [:turn_dial, :turn_dial, :undo, :undo, :redo, :hint]
+  common: List<Action> = [:turn_dial, :turn_dial, :suppose, :undo, :undo, :redo, :hint]
   actions = common + common + Action.all
   for _ in 0..150 {
     if rng.below(6) == 0 { who = 1 - who }
