@@ -9,6 +9,7 @@ import ./rules/notebook { Notebook }
 import ./rules/phase { Position }
 import ./rules/places { Place }
 import ./rules/session { Session }
+import ./rules/supposed { Supposed }
 import ./rules/town { Town }
 
 // What's open on the workbench.
@@ -34,6 +35,7 @@ pub live hint = @current.hint
 pub live hints_given = @current.hints_given
 pub live is_lit = @town.is_solved_by(@marks.dials)
 pub live is_in_trial = @current.board.before_trial is not none
+pub live supposed = Supposed { marks: @marks, before_trial: @current.board.before_trial }
 pub live is_untouched = @marks == Marks.start(@town) and not @is_in_trial
 pub live can_undo = @current.can_undo()
 pub live can_redo = @current.can_redo()

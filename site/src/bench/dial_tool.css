@@ -25,6 +25,9 @@ svg { display: block; width: 100% }
 .numeral:enabled:hover { background: var(--edge) }
 .numeral[aria-pressed="mixed"] { border-color: var(--ink); color: var(--ink) }
 .clock .numeral[aria-pressed="true"] { background: var(--ink); color: var(--night); opacity: 1 }
+.clock.supposed .hand { fill: none; stroke: var(--supposed); stroke-width: 0.8 }
+.clock .numeral.supposed { background: none; border-color: var(--supposed); color: var(--supposed); font-style: italic }
+.numeral.supposed[aria-pressed="mixed"] { border-style: dotted }
 
 .neighbors { margin: 0; padding: 0; list-style: none; color: var(--faint) }
 .neighbors li { display: flex; flex-wrap: wrap; justify-content: space-between; gap: 0 0.5rem; margin: 0; padding: 0.35rem 0; border-bottom: 1px solid var(--edge) }

@@ -5,6 +5,7 @@ li { display: grid; grid-template-columns: 4.3em 1fr 2.5em; align-items: center;
 .steps button { flex: 1; min-width: 0; padding-inline: 0; font-weight: 700 }
 .steps [aria-pressed="true"] { background: var(--pencil); color: var(--night) }
 .steps [aria-pressed="true"]:disabled { background: var(--copper); opacity: 1 }
+.steps .supposed[aria-pressed="true"], .steps .supposed[aria-pressed="true"]:disabled { background: none; border: 2px dashed var(--supposed); color: var(--supposed); font-style: italic }
 .landing { color: var(--pencil); text-align: end }
 
 .verdict { margin: 0; color: var(--faint); text-align: center }

@@ -56,11 +56,14 @@ view LegRow(leg: Leg, landing: Landing?) {
 
 view StepButton(leg: Leg, step: Step) {
   live is_chosen = leg.step == step
+  live is_supposed = @is_chosen and game.supposed.has_arrow(leg.wire)
   live is_fixed_by_dials = leg.wire.fits(game.marks.dials) and not game.marks.is_faulty(leg.wire)
 
   <button
     aria-label="{leg.wire.from.name()} to {leg.wire.to.name()}: {signed(step)}"
+    aria-description={if @is_supposed { "supposed" }}
     aria-pressed={@is_chosen}
+    class.supposed={@is_supposed}
     disabled={@is_fixed_by_dials}
     on.click={game.play(
       if @is_chosen { :erase_arrow(leg.wire) } else { :draw_arrow(leg.wire, step) }

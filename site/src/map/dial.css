@@ -11,6 +11,12 @@
 .maybe, .maybes { fill: var(--pencil) }
 .halo { fill: #8fdcf230; stroke: var(--pencil); stroke-width: 1.4 }
 
+/* A supposed mark is hollow and slanted, as well as having its own color. */
+.dial.supposed .face { stroke: var(--supposed); stroke-dasharray: 5 3.3 }
+.dial.supposed .hand, .dial.supposed .hub { fill: #0c1428; stroke: var(--supposed); stroke-width: 1.3; transition: none }
+.dial.supposed .reading, tspan.supposed { fill: var(--supposed); font-style: italic }
+.maybe.supposed { r: 3.2px; fill: #0c1428; stroke: var(--supposed); stroke-width: 1.4 }
+
 /* The generators run up together, so every gap stays as its meter says. */
 .dial.running { --ink: var(--lamp) }
 .running .face { stroke: var(--lamp) }

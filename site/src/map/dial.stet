@@ -16,6 +16,7 @@ pub view Dial(junction: Junction) {
     class="dial"
     class.set={@position is not none}
     class.known={junction == game.town.known}
+    class.supposed={game.supposed.has_dial(junction)}
     class.running={game.is_lit}
     data-name={junction.name()}
     transform={at_junction(junction)}
@@ -26,7 +27,7 @@ pub view Dial(junction: Junction) {
     if @position is some(position) {
       <Hand position={position}/>
     } else {
-      <Maybes positions={game.marks.maybes_at(junction)}/>
+      <Maybes junction={junction}/>
     }
     <Grip junction={junction} aim={edit @aim}/>
   </g>
@@ -41,14 +42,20 @@ view Hand(position: Position) {
 }
 
 // Each maybe is a dot on the rim. Up to three also fit in the middle as numbers.
-view Maybes(positions: [Position]) {
-  for position in positions {
+view Maybes(junction: Junction) {
+  live positions = game.marks.maybes_at(junction)
+
+  for position in @positions {
     dot = on_dial(F64(position), 18.0)
-    <circle class="maybe" cx={dot.x} cy={dot.y} r="2.6"/>
+    is_supposed = game.supposed.has_maybe(junction, position)
+    <circle class="maybe" class.supposed={is_supposed} cx={dot.x} cy={dot.y} r="2.6"/>
   }
-  if 1 <= positions.size <= 3 {
-    <text class="maybes" font-size={if positions.size < 3 { 11 } else { 8 }}>
-      {positions.map(position => "{numeral(position)}").join("·")}
+  if 1 <= @positions.size <= 3 {
+    <text class="maybes" font-size={if @positions.size < 3 { 11 } else { 8 }}>
+      for i, position in @positions key position {
+        if i > 0 { "·" }
+        <tspan class.supposed={game.supposed.has_maybe(junction, position)}>{numeral(position)}</tspan>
+      }
     </text>
   } else {
     <circle class="pin" r="1.8"/>

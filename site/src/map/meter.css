@@ -7,6 +7,9 @@
 .live .case { fill: var(--copper); stroke: var(--copper) }
 .pointed .gap, .live .gap { fill: var(--night) }
 
+.supposed .case { fill: #0c1428; stroke: var(--supposed); stroke-width: 1.6; stroke-dasharray: 4 2 }
+.supposed .gap { fill: var(--supposed); font-style: italic }
+
 .faulty .cable { stroke: var(--fault); stroke-dasharray: 2.5 2.5 }
 .faulty .case { fill: #4a1626; stroke: var(--fault); stroke-width: 1.6 }
 .faulty .gap { fill: #ffd9d9 }
