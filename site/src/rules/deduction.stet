@@ -3,11 +3,20 @@ import ./marks { Marks }
 import ./phase { Position, Step, advance, distance }
 import ./town { Block, Dials, Town, Wire, total_steps }
 
+// A supposition has to reach its conflict within this many plain steps.
+pub const most_steps = 6
+
 // What the opposite choice of leader would conflict with.
 pub type Conflict =
   | own_dials  // The dials at the wire's two ends.
   | next_dial(Wire)  // The dial at the start of another wire into the same generator.
   | around(index: Size, side: Size)  // The loop round one of the town's blocks.
+  | supposing(steps: List<Deduction>, dead_end: DeadEnd)  // Where these plain steps would lead.
+
+// What shows that some marks can't all be right.
+pub type DeadEnd =
+  | block(index: Size)  // A shown loop can't close.
+  | meter(Wire)         // Its gap or its arrow disagrees with its two dials.
 
 pub type Deduction =
   // The walk along the wire takes this step, and not the opposite one.
@@ -22,8 +31,21 @@ pub fn Deduction.wire(self) -> Wire {
 }
 
 // The rule for hints: which generator leads is settled only when the opposite choice conflicts with
-// a loop or a dial.
+// a loop or a dial, either at once or after a few plain steps.
 pub fn Deduction.follows_from(self, town: Town, marks: Marks) -> Bool {
+  :lead(wire, step, :supposing(steps, dead_end)) = self else return @is_plain_step(town, marks)
+  var supposed = marks
+  supposed.draw_arrow(wire, -step)
+  step.abs() == wire.gap
+    and town.has_wire(wire)
+    and steps.size <= most_steps
+    and dead_end.is_reached_by(steps, town, supposed)
+}
+
+pub fn Deduction.is_plain_step(self, town: Town, marks: Marks) -> Bool {
+  // So one supposition is never inside another.
+  claim if result { self is not :lead(_, _, :supposing(_, _)) }
+
   // A block that shows neither a number nor a dial settles nothing.
   claim if result and self is :lead(_, _, :around(index, _)) and town.blocks[index].turns is none {
     any junction, _ in marks.dials { town.blocks[index].touches(junction) }
@@ -51,6 +73,25 @@ fn Conflict.rules_out(self, wire: Wire, step: Step, town: Town, marks: Marks) ->
       and block.wires.get(side) == wire
       and is_shown_loop(block, marks)
       and not totals_with(block, side, step, marks).any(total => block.allows(total))
+    :supposing(_, _) => false
+  }
+}
+
+fn DeadEnd.is_reached_by(self, steps: [Deduction], town: Town, take marks: Marks) -> Bool {
+  decreases steps.size
+
+  first = steps.first() else return @is_shown_in(town, marks)
+  if not first.is_plain_step(town, marks) { return false }
+  first.write_on(edit marks)
+  @is_reached_by(steps[1..], town, marks)
+}
+
+pub fn DeadEnd.is_shown_in(self, town: Town, marks: Marks) -> Bool {
+  match self {
+    :block(index) => town.blocks.get(index) is some(block)
+      and is_shown_loop(block, marks)
+      and not totals(block, marks).any(total => block.allows(total))
+    :meter(wire) => marks.is_faulty(wire) and town.has_wire(wire)
   }
 }
 
@@ -72,6 +113,11 @@ pub fn counted_position(wire: Wire, marks: Marks) -> Position? {
 // What the steps round a block could add up to, if one side takes `step`.
 pub fn totals_with(block: Block, side: Size, step: Step, marks: Marks) -> List<Int> {
   totals_from(block.wires, 0, side, step, marks)
+}
+
+// The same with no side's step given, since there's none past the last.
+fn totals(block: Block, marks: Marks) -> List<Int> {
+  totals_with(block, block.wires.size, 0, marks)
 }
 
 // The same for just the sides from `first` on.

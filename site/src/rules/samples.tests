@@ -40,6 +40,18 @@ pub fn pair_of_blocks() -> Town {
   town_of(3, 2, pair_answer) else panic("it has no gap of six")
 }
 
+pub const crossed_answer = "12 11 6 9 / 5 6 8 1 / 1 8 10 2"
+
+// As far as plain steps go in that town.
+pub const crossed_stall = "12 11 6 ? / 5 6 ? ? / 1 8 ? ?"
+
+// Its known generator is A2, and block B2–C3 has no number.
+pub fn crossed_wires() -> Town {
+  var town = town_of(4, 3, crossed_answer) else panic("it has no gap of six")
+  town.blocks[4].turns = none
+  Town { ..town, known: at("A2"), known_position: 5 }
+}
+
 pub fn wire_between(town: Town, from: Str, to: Str) -> Wire {
   town.wires_into(at(to)).first_where(wire => wire.from == at(from))
     else panic("there's no such wire")

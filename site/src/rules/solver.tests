@@ -1,4 +1,4 @@
-import ./samples { dials_of, pair_answer, pair_of_blocks, town_of }
+import ./samples { crossed_stall, crossed_wires, dials_of, pair_answer, pair_of_blocks, town_of }
 
 test "deduction finds the answer, with or without the second block's number" {
   var town = pair_of_blocks()
@@ -17,4 +17,8 @@ test "a generator that could be at either of two positions is left unset" {
   // Both of C1's neighbors are at 4, so it could be at 3 or 5.
   town = town_of(3, 2, "12 4 5 / 10 7 4") else panic("it has no gap of six")
   expect solve(town).dials == dials_of("12 4 ? / 10 7 4")
+}
+
+test "plain steps stall halfway through Crossed Wires" {
+  expect solve(crossed_wires()).dials == dials_of(crossed_stall)
 }
