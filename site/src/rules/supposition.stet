@@ -1,0 +1,90 @@
+// Searches for suppositions. It misses none, so a town that can be finished by them in one order
+// can be finished in whatever order a player takes them.
+import ./deduction { DeadEnd, Deduction, most_steps }
+import ./marks { Marks }
+import ./sketch { Cells, Entry, Sketch, cells_of }
+import ./solver { deductions }
+import ./town { Town, Wire }
+
+// All that a supposition can add to marks that have no plain step left, the shortest first.
+pub fn suppositions(town: Town, marks: Marks) -> List<Deduction> {
+  claim every deduction in result { deduction.follows_from(town, marks) }
+
+  candidates(town, marks).filter(candidate => candidate.follows_from(town, marks))
+}
+
+fn candidates(town: Town, marks: Marks) -> List<Deduction> {
+  (sketch, cells) = (Sketch(town), cells_of(marks, town))
+  var found = List<(Size, Deduction)>()
+  for wire in town.wires {
+    for step in [Int(wire.gap), -wire.gap] {
+      chain = shortest_chain(sketch.arrow(wire, step), most_steps, sketch, cells) else continue
+      found.push((chain.size, refutation(wire, step, chain, sketch, town, copy marks)))
+    }
+  }
+
+  found.sorted_by(it => it.0).map(it => it.1)
+}
+
+// The fewest plain steps that lead from a new arrow to a dead end, so none of them is needless.
+pub fn shortest_chain(arrow: Entry, longest: Int, sketch: Sketch, cells: Cells) -> List<Entry>? {
+  if cells[arrow.cell] is not none { return none }
+  var supposed = copy cells
+  supposed[arrow.cell] = arrow.value
+
+  // Most arrows lead to no dead end at all, which is quick to see.
+  var filled = copy supposed
+  if sketch.fill_in(edit filled) { return none }
+  for room in 1..=longest {
+    if chain_within(room, [], sketch, edit supposed) is some(chain) { return chain }
+  }
+
+  none
+}
+
+// The same steps can be taken in many orders. So once every chain that has some step has been
+// tried, that step is passed over.
+fn chain_within(
+  room: Int,
+  take passed_over: List<Entry>,
+  sketch: Sketch,
+  edit cells: Cells,
+) -> List<Entry>? {
+  choices = sketch.next_entries(cells) else return some([])
+  if room == 0 { return none }
+  for entry in choices {
+    if passed_over.has(entry) { continue }
+    cells[entry.cell] = entry.value
+    rest = chain_within(room - 1, copy passed_over, sketch, edit cells)
+    cells[entry.cell] = none
+    if rest is some(chain) { return [entry] + chain }
+    passed_over.push(entry)
+  }
+
+  none
+}
+
+// The deduction that the walk along `wire` doesn't take this step, with the chain's reasons.
+fn refutation(
+  wire: Wire,
+  step: Int,
+  chain: [Entry],
+  sketch: Sketch,
+  town: Town,
+  take marks: Marks,
+) -> Deduction {
+  marks.draw_arrow(wire, step)
+  var steps = List<Deduction>()
+  for entry in chain {
+    next = deductions(town, marks).first_where(it => sketch.entry_for(it) == entry)
+      else panic("a sketch takes only plain steps")
+    next.write_on(edit marks)
+    steps.push(next)
+  }
+
+  places = List.filled_by(town.blocks.size, index => DeadEnd.block(index))
+    + town.wires.map(it => DeadEnd.meter(it))
+  dead_end = places.first_where(it => it.is_shown_in(town, marks))
+    else panic("a sketch stops only at a dead end")
+  :lead(wire, -step, :supposing(steps, dead_end))
+}
