@@ -99,7 +99,7 @@ pub fn ask_for_hint() {
   if @current.ask_for_hint() { save() }
   found = @hint else return
   select(match found.deduction {
-    :lead(_, _, :around(index, _)) => :block(index)
+    :lead(_, _, :around(index, _)) | :lead(_, _, :supposing(_, :block(index))) => :block(index)
     else => :dial(found.deduction.wire().to)
   })
 

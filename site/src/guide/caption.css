@@ -14,6 +14,9 @@ p { margin: 0; font-size: 1rem; line-height: 1.45 }
   background: #10302f;
 }
 
+.hint ol { margin: 0.25rem 0; padding-inline-start: 1.5rem }
+.hint li { margin: 0 }
+.hint li::marker { color: var(--hint); font-weight: 700 }
 .hint strong { color: var(--hint) }
 .hint button { flex: none; background: var(--hint); color: var(--night) }
 .correction { color: #ffb3b3 }

@@ -3,7 +3,7 @@ import ../game
 import ../rules/hints { Hint, corrects }
 import ../rules/places { Place }
 import ../rules/town { Town }
-import ./explanation { conclusion, reason }
+import ./explanation { conclusion, reason, sequel }
 
 table lesson(place: Place, is_under_way: Bool) -> Str? {
   :tour(:first_light)    | false => "Set every dial to light the town. A meter shows how far apart two dials are, but not which is ahead. The +1 says that the steps clockwise round that block make one full turn, so choose signs that total +12."
@@ -38,11 +38,19 @@ view HintCard(hint: Hint) {
   live is_correction = corrects(hint.deduction, game.marks)
 
   <div class="hint">
-    <p>
-      if @is_correction { <span class="correction">"One of your marks is off. "</span> }
-      <strong>{conclusion(hint.deduction)}</strong>
-      " {reason(hint, game.town)}"
-    </p>
+    <div class="words">
+      <p>
+        if @is_correction { <span class="correction">"One of your marks is off. "</span> }
+        <strong>{conclusion(hint.deduction)}</strong>
+        " {reason(hint, game.town)}"
+      </p>
+      if sequel(hint, game.town) is some(told) {
+        <ol>
+          for i, step in told.steps key i { <li>{step}</li> }
+        </ol>
+        <p class="conflict">{told.conflict}</p>
+      }
+    </div>
     <button on.click={game.follow_hint()}>
       if @is_correction { "Correct it" } else { "Pencil it in" }
     </button>

@@ -1,8 +1,9 @@
 import ../rules/hints { next_hint }
 import ../rules/moves { pencil_in }
 import ../rules/places { Place, Scale }
+import ../rules/solver { solve }
 import ../rules/walk { outcome }
-import ../rules/samples { dials_of, pair_of_blocks, scribbles, wire_between }
+import ../rules/samples { crossed_wires, dials_of, pair_of_blocks, scribbles, wire_between }
 import ./reader { Argument, Reader }
 
 test "a conflict with a neighbor's dial gives the position and both gaps" {
@@ -90,4 +91,38 @@ test "every hint's words are true to the map and make their case, whatever was m
     Argument.no_gap, :ahead, :behind, :own_dials, :next_dial,
     :numbered_loop(4), :numbered_loop(6), :blank_loop(4), :blank_loop(6),
   ])
+}
+
+fn crossed_hint() -> Hint {
+  town = crossed_wires()
+  var marks = solve(town)
+  marks.draw_arrow(wire_between(town, "B2", "C2"), -2)
+  next_hint(town, marks) else panic("the town isn't lit")
+}
+
+test "a supposition gives what's supposed, each step with its reason, and the conflict" {
+  (town, hint) = (crossed_wires(), crossed_hint())
+  expect "{conclusion(hint.deduction)} {reason(hint, town)}" == "C2 leads B2. Suppose B2 led."
+  expect sequel(hint, town)?.steps == [
+    "C1 would lead C2. Otherwise the steps from B1 round block B1–C2 would be −5, +2, +2, +5. Those can't total 0.",
+    "C2 would lead D2. Otherwise the steps from C1 round block C1–D2 would be ±3, ±4, −5, +2. Those can't total 0.",
+    "C3 would lead C2. Otherwise the steps from B2 round block B2–C3 would be −2, −2, ±2, −2. Those can't total a multiple of 12, so they'd never come back to B2's 6.",
+  ]
+
+  expect sequel(hint, town)?.conflict
+    == "But then the steps from C2 round block C2–D3 would be −5, ±1, ±4, −2. Those can't total 0."
+}
+
+test "the reader refuses a supposition that has a step missing, out of order or wrong" {
+  town = crossed_wires()
+  (reader, opening) = (Reader { town, marks: solve(town) }, "C2 leads B2. Suppose B2 led.")
+  Sequel { steps, conflict } = sequel(crossed_hint(), town) else panic("it's a supposition")
+  expect reader.accept_supposition(opening, steps, conflict)
+    == [Argument.numbered_loop(4), :numbered_loop(4), :blank_loop(4), :numbered_loop(4)]
+  for wrong in [steps[1..], steps[..2], steps.reversed(), steps.map(it => it.replace("±4", "+4"))] {
+    expect reader.accept_supposition(opening, wrong, conflict) is none
+  }
+
+  expect reader.accept_supposition("B2 leads C2. Suppose C2 led.", steps, conflict) is none
+  expect reader.accept_supposition(opening, steps, conflict.replace("−5", "+5")) is none
 }

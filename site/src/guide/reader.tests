@@ -2,7 +2,7 @@
 // and shares no arithmetic with the rules.
 import ../rules/marks { Marks }
 import ../rules/samples { at }
-import ../rules/town { Town }
+import ../rules/town { Town, Wire }
 
 pub data Reader { town: Town, marks: Marks }
 
@@ -14,6 +14,8 @@ pub type Argument =
   | next_dial
   | numbered_loop(wires: Int)
   | blank_loop(wires: Int)
+  | wrong_gap
+  | wrong_arrow
 
 // The choice that a hint supposes, in order to rule it out.
 data Choice { ahead: Text, behind: Text, gap: Int }
@@ -29,6 +31,61 @@ pub fn Reader.accept(self, words: Str) -> Argument? {
   choice = Choice { ahead: other, behind: leader, gap: try @meter(leader, other) }
   if supposed != other or choice.gap == 0 { return none }
   if why.starts_with("the steps") { @accept_loop(choice, why) } else { @accept_dial(choice, why) }
+}
+
+// The kinds of argument in a supposition's steps and then its conflict, if they all hold.
+pub fn Reader.accept_supposition(
+  self,
+  opening: Str,
+  steps: [Text],
+  conflict: Str,
+) -> List<Argument>? {
+  [leader, other, supposed] = blanks(opening, "_ leads _. Suppose _ led.") else return none
+  if supposed != other or steps.size > 6 { return none }
+  var reader = copy self, arguments = List<Argument>()
+  choice = try reader.point(other, leader)
+  for words in steps { arguments.push(try reader.follow(words)) }
+  arguments + [try reader.accept_conflict(choice, try conflict.strip_prefix("But then "))]
+}
+
+// Checks one step, and makes its mark.
+fn Reader.follow(edit self, words: Str) -> Argument? {
+  if blanks(words, "_ would be at _. _") is [name, hour, why] and name.size == 2 {
+    argument = try @accept_count(name, try hour.to_int(), why)
+    @marks.dials[at(name)] = (try hour.to_int()) % 12
+    return argument
+  }
+
+  if blanks(words, "_ would lead _, to get from _ to _.") is [leader, other, from, to] {
+    step = shorter_way(try @quoted_hour(from), try @quoted_hour(to))
+    return if (try @point(leader, other)).step(from[..2], to[..2]) == step { :own_dials } else { none }
+  }
+
+  [leader, other, why] = blanks(words, "_ would lead _. Otherwise _") else return none
+  argument = try @accept("{leader} leads {other}. If {other} led, {why}")
+  _ = try @point(leader, other)
+  argument
+}
+
+fn Reader.point(edit self, ahead: Str, behind: Str) -> Choice? {
+  gap = try @meter(ahead, behind)
+  @marks.draw_arrow(Wire { from: at(behind), to: at(ahead), gap }, 1)
+  Choice { ahead, behind, gap }
+}
+
+fn Reader.accept_conflict(self, choice: Choice, why: Str) -> Argument? {
+  if why.starts_with("the steps") { return @accept_loop(choice, why) }
+  if blanks(why, "_ would be ahead of _, and yet _ would lead.") is [ahead, behind, leader] {
+    step = shorter_way(try @quoted_hour(behind), try @quoted_hour(ahead))
+    is_sound = step > 0 and leader == behind[..2] and @step(ahead[..2], leader) == step
+    return if is_sound { :wrong_arrow } else { none }
+  }
+
+  [one, apart, other, meter] =
+    blanks(why, "_ would be _ from _, and their meter reads _.") else return none
+  gap = shorter_way(try @quoted_hour(one), try @quoted_hour(other)).abs()
+  reading = try @meter(one[..2], other[..2])
+  if apart == "{gap}" and meter == "{reading}" and gap != reading { :wrong_gap } else { none }
 }
 
 fn Reader.accept_count(self, name: Str, hour: Int, why: Str) -> Argument? {

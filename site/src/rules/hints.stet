@@ -2,7 +2,8 @@
 // the player has right, so that it never builds on one of their mistakes.
 import ./deduction { Deduction, is_sound }
 import ./marks { Marks }
-import ./solver { are_forced, deductions, write_all }
+import ./solver { are_forced, write_all }
+import ./supposition { next_deductions }
 import ./town { Dials, Town }
 
 // `basis` is the part of the player's work that the deduction may rely on.
@@ -27,7 +28,7 @@ pub fn next_hint(town: Town, marks: Marks) -> Hint? {
   loop {
     invariant are_forced(basis, town) and basis.are_shown_by(marks)
 
-    found = deductions(town, basis)
+    found = next_deductions(town, basis)
     already_made = found.filter(it => it.is_shown_by(marks))
     if already_made.is_empty() {
       deduction = found.first_where(it => corrects(it, marks)) else try found.first()

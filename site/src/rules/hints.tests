@@ -1,4 +1,7 @@
-import ./samples { dials_of, pair_answer, pair_of_blocks, wire_between }
+import ./solver { solve }
+import ./samples {
+  crossed_answer, crossed_stall, crossed_wires, dials_of, pair_answer, pair_of_blocks, wire_between,
+}
 
 test "the first hint comes from the block that shows a turn" {
   town = pair_of_blocks()
@@ -32,4 +35,28 @@ test "a miscounted dial is corrected" {
 
 test "a solved town has no hint left" {
   expect next_hint(pair_of_blocks(), Marks { dials: dials_of(pair_answer) }) is none
+}
+
+fn is_supposing(hint: Hint) -> Bool { hint.deduction is :lead(_, _, :supposing(_, _)) }
+
+test "hints light Crossed Wires with one supposition, which comes when plain steps stall" {
+  town = crossed_wires()
+  var marks = Marks.start(town), stalls = List<Dials>()
+  while next_hint(town, marks) is some(hint) {
+    if is_supposing(hint) { stalls.push(marks.dials) }
+    hint.deduction.write_on(edit marks)
+  }
+
+  expect stalls == [dials_of(crossed_stall)] and marks.dials == dials_of(crossed_answer)
+}
+
+test "a hint goes on from whichever supposition the player has made" {
+  town = crossed_wires()
+  found = next_deductions(town, solve(town))
+  expect found.size > 1
+  for it in found {
+    var marks = solve(town)
+    it.write_on(edit marks)
+    expect next_hint(town, marks) is some(hint) and not is_supposing(hint)
+  }
 }

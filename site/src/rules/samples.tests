@@ -3,7 +3,7 @@ import random
 import ./grid { Junction, Lot }
 import ./marks { Marks }
 import ./places { Place }
-import ./solver { solve }
+import ./supposition { solve_by_supposing }
 import ./town { Dials, Town, Wire }
 
 pub fn at(name: Str) -> Junction {
@@ -63,7 +63,7 @@ pub fn town_named(slug: Str) -> Town {
 
 // Some of the right dials and arrows, chosen by the seed, and then a few that are made up.
 pub fn scribbles(town: Town, seed: Int, mistakes: Int = 0) -> Marks {
-  (answer, junctions) = (solve(town).dials, town.junctions().filter(it => it != town.known))
+  (answer, junctions) = (solve_by_supposing(town).dials, town.junctions().filter(it => it != town.known))
   var rng = random.new(seed), marks = Marks.start(town)
   for junction in rng.sample(junctions, rng.below(junctions.size)) {
     marks.dials[junction] = answer[junction]

@@ -3,11 +3,33 @@
 import ./deduction { DeadEnd, Deduction, most_steps }
 import ./marks { Marks }
 import ./sketch { Cells, Entry, Sketch, cells_of }
-import ./solver { deductions }
+import ./solver { are_forced, deductions, write_all }
 import ./town { Town, Wire }
 
+// The plain steps that can be taken, or the suppositions if there are none.
+pub fn next_deductions(town: Town, marks: Marks) -> List<Deduction> {
+  claim every deduction in result { deduction.follows_from(town, marks) }
+
+  plain = deductions(town, marks)
+  if plain.is_empty() { suppositions(town, marks) } else { plain }
+}
+
+// Everything that plain steps and suppositions can deduce, starting from the known generator.
+pub fn solve_by_supposing(town: Town) -> Marks {
+  claim are_forced(result, town)
+
+  var marks = Marks.start(town)
+  loop {
+    invariant are_forced(marks, town)
+
+    found = next_deductions(town, marks)
+    if found.is_empty() { return marks }
+    write_all(found, town, edit marks)
+  }
+}
+
 // All that a supposition can add to marks that have no plain step left, the shortest first.
-pub fn suppositions(town: Town, marks: Marks) -> List<Deduction> {
+fn suppositions(town: Town, marks: Marks) -> List<Deduction> {
   claim every deduction in result { deduction.follows_from(town, marks) }
 
   candidates(town, marks).filter(candidate => candidate.follows_from(town, marks))
