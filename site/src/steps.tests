@@ -2,7 +2,7 @@
 import test_tabs { BrowserTab, css }
 import ./rules/phase { numeral }
 import ./rules/samples { town_named }
-import ./rules/solver { solve }
+import ./rules/supposition { solve_by_supposing }
 
 pub fn dial(name: Str) -> Text { ".dial[data-name={name}]" }
 pub fn wire(name: Str) -> Text { ".wire[data-name='{name}']" }
@@ -26,7 +26,7 @@ pub fn set_dials(tab: BrowserTab, settings: Str) {
 // Sets every dial of the open town to its answer. None of them may be right already.
 pub fn light(tab: BrowserTab, slug: Str) {
   town = town_named(slug)
-  for junction, position in solve(town).dials {
+  for junction, position in solve_by_supposing(town).dials {
     if junction != town.known { set_dials(tab, "{junction.name()}={numeral(position)}") }
   }
 }

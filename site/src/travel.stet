@@ -4,7 +4,7 @@ import router
 import time
 import widgets/toasts
 import ./game
-import ./rules/places { Place, Scale, Stop, seed_count }
+import ./rules/places { HardScale, Place, Scale, Stop, seed_count }
 
 task follow_address {
   restart on router.query("town")
@@ -28,6 +28,8 @@ pub fn todays_place() -> Place {
 
 pub fn random_place(scale: Scale) -> Place { :random(scale, Random.below(seed_count)) }
 
+pub fn hard_place(scale: HardScale) -> Place { :hard(scale, Random.below(seed_count)) }
+
 pub fn go_onward() {
   go_to(match game.place {
     :tour(stop) => if Stop.all.get(Int(stop) + 1) is some(next) {
@@ -37,5 +39,7 @@ pub fn go_onward() {
     }
     :daily(_) => random_place(:borough)
     :random(scale, _) => random_place(scale)
+    :hard_lesson => hard_place(:borough)
+    :hard(scale, _) => hard_place(scale)
   })
 }

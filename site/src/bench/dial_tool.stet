@@ -24,7 +24,11 @@ pub view DialTool(junction: Junction) {
       }
     </p>
   </hgroup>
-  <div class="picture clock" class.known={@is_known} class.supposed={game.supposed.has_dial(junction)}>
+  <div
+    class="picture clock"
+    class.known={@is_known}
+    class.supposed={game.supposed.has_dial(junction)}
+  >
     <svg viewBox="-50 -50 100 100" aria-hidden="true">
       <circle class="face" r="49"/>
       <path class="ticks" d={face_ticks}/>
@@ -56,7 +60,8 @@ view Numeral(junction: Junction, position: Position) {
   live center = on_dial(F64(position), 39.0)
   live is_set = game.marks.dials.get(junction) == position
   live is_maybe = game.marks.maybes_at(junction).has(position)
-  live is_supposed = (@is_set and game.supposed.has_dial(junction)) or game.supposed.has_maybe(junction, position)
+  live is_supposed =
+    (@is_set and game.supposed.has_dial(junction)) or game.supposed.has_maybe(junction, position)
 
   <button
     class="plain numeral"

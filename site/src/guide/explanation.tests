@@ -2,8 +2,11 @@ import ../rules/hints { next_hint }
 import ../rules/moves { pencil_in }
 import ../rules/places { Place, Scale }
 import ../rules/solver { solve }
+import ../rules/supposition { next_deductions }
 import ../rules/walk { outcome }
-import ../rules/samples { crossed_wires, dials_of, pair_of_blocks, scribbles, wire_between }
+import ../rules/samples {
+  crossed_wires, dials_of, pair_of_blocks, scribbles, town_named, wire_between,
+}
 import ./reader { Argument, Reader }
 
 test "a conflict with a neighbor's dial gives the position and both gaps" {
@@ -106,11 +109,21 @@ test "a supposition gives what's supposed, each step with its reason, and the co
   expect sequel(hint, town)?.steps == [
     "C1 would lead C2. Otherwise the steps from B1 round block B1–C2 would be −5, +2, +2, +5. Those can't total 0.",
     "C2 would lead D2. Otherwise the steps from C1 round block C1–D2 would be ±3, ±4, −5, +2. Those can't total 0.",
-    "C3 would lead C2. Otherwise the steps from B2 round block B2–C3 would be −2, −2, ±2, −2. Those can't total a multiple of 12, so they'd never come back to B2's 6.",
+    "C2 would lead C3. Otherwise the steps from C2 round block C2–D3 would be −5, ±1, ±4, −2. Those can't total 0.",
   ]
 
   expect sequel(hint, town)?.conflict
-    == "But then the steps from C2 round block C2–D3 would be −5, ±1, ±4, −2. Those can't total 0."
+    == "But then the steps from B2 round block B2–C3 would be −2, −2, ±2, −2. Those can't total a multiple of 12, so they'd never come back to B2's 6."
+}
+
+// The search seldom ends this way, since a loop has usually broken by then.
+test "a supposition can end at an arrow that disagrees with its two dials" {
+  (town, basis) = (pair_of_blocks(), Marks { dials: dials_of("12 4") })
+  wire = wire_between(town, "A1", "B1")
+  hint = Hint { deduction: :lead(wire, 4, :supposing([], :meter(wire))), basis }
+  expect sequel(hint, town)?.conflict
+    == "But then B1's 4 would be ahead of A1's 12, and yet A1 would lead."
+  expect arguments_in(hint, town, basis) == [Argument.wrong_arrow]
 }
 
 test "the reader refuses a supposition that has a step missing, out of order or wrong" {
@@ -118,11 +131,55 @@ test "the reader refuses a supposition that has a step missing, out of order or 
   (reader, opening) = (Reader { town, marks: solve(town) }, "C2 leads B2. Suppose B2 led.")
   Sequel { steps, conflict } = sequel(crossed_hint(), town) else panic("it's a supposition")
   expect reader.accept_supposition(opening, steps, conflict)
-    == [Argument.numbered_loop(4), :numbered_loop(4), :blank_loop(4), :numbered_loop(4)]
+    == [Argument.numbered_loop(4), :numbered_loop(4), :numbered_loop(4), :blank_loop(4)]
   for wrong in [steps[1..], steps[..2], steps.reversed(), steps.map(it => it.replace("±4", "+4"))] {
     expect reader.accept_supposition(opening, wrong, conflict) is none
   }
 
   expect reader.accept_supposition("B2 leads C2. Suppose C2 led.", steps, conflict) is none
-  expect reader.accept_supposition(opening, steps, conflict.replace("−5", "+5")) is none
+  expect reader.accept_supposition(opening, steps, conflict.replace("±2", "+2")) is none
+}
+
+// The kinds of argument that the reader finds in a hint, which it has to accept.
+fn arguments_in(hint: Hint, town: Town, marks: Marks) -> List<Argument> {
+  (reader, words) = (Reader { town, marks }, "{conclusion(hint.deduction)} {reason(hint, town)}")
+  told = sequel(hint, town) else return [reader.accept(words) else panic("{words}")]
+  reader.accept_supposition(words, told.steps, told.conflict)
+    else panic("{words} {told.steps} {told.conflict}")
+}
+
+fn hard_town(seed: Int) -> Town {
+  town_named("hard-{["borough", "city", "capital"][seed % 3]}-{seed}")
+}
+
+test "every hint's words make their case, whatever was marked on a hard town" {
+  seed = each(0..45)
+  town = hard_town(seed)
+  var marks = scribbles(town, seed, mistakes: seed % 11)
+  while next_hint(town, marks) is some(hint) {
+    _ = arguments_in(hint, town, marks)
+    hint.deduction.write_on(edit marks)
+  }
+
+  expect town.is_solved_by(marks.dials)
+}
+
+test "the words make their case for suppositions of every length, and every kind of step" {
+  set_time_limit(120s)
+  var seen = Set<Argument>(), lengths = Set<Int>()
+  for seed in 0..90 {
+    town = hard_town(seed)
+    basis = solve(town)
+    for deduction in next_deductions(town, basis) {
+      arguments = arguments_in(Hint { deduction, basis }, town, basis)
+      for argument in arguments { seen.add(argument) }
+      lengths.add(arguments.size - 1)
+    }
+  }
+
+  expect lengths == Set.of([1, 2, 3, 4, 5, 6])
+  expect seen == Set.of([
+    Argument.no_gap, :ahead, :behind, :own_dials, :next_dial, :wrong_gap,
+    :numbered_loop(4), :numbered_loop(6), :blank_loop(4), :blank_loop(6),
+  ])
 }

@@ -58,7 +58,11 @@ fn Reader.follow(edit self, words: Str) -> Argument? {
 
   if blanks(words, "_ would lead _, to get from _ to _.") is [leader, other, from, to] {
     step = shorter_way(try @quoted_hour(from), try @quoted_hour(to))
-    return if (try @point(leader, other)).step(from[..2], to[..2]) == step { :own_dials } else { none }
+    return if (try @point(leader, other)).step(from[..2], to[..2]) == step {
+      :own_dials
+    } else {
+      none
+    }
   }
 
   [leader, other, why] = blanks(words, "_ would lead _. Otherwise _") else return none

@@ -54,7 +54,9 @@ view Maybes(junction: Junction) {
     <text class="maybes" font-size={if @positions.size < 3 { 11 } else { 8 }}>
       for i, position in @positions key position {
         if i > 0 { "·" }
-        <tspan class.supposed={game.supposed.has_maybe(junction, position)}>{numeral(position)}</tspan>
+        <tspan class.supposed={game.supposed.has_maybe(junction, position)}>
+          {numeral(position)}
+        </tspan>
       }
     </text>
   } else {

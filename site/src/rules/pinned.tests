@@ -69,6 +69,24 @@ test "random towns of each size are the ones that players have shared" {
   expect fingerprint(seeds.map(seed => "{scale}-{seed}")) == pinned
 }
 
+test "Crossed Wires is the town that was drawn for it" {
+  expect picture(town_named("hard-lesson")) == [
+    "()  1   ()  5   ()  3   ()",
+    "5   [-1]5   [0] 2   [0] 4",
+    "(5) 1   ()  2   ()  5   ()",
+    "4   [1] 2       2   [0] 1",
+    "()  5   ()  2   ()  4   ()",
+  ]
+}
+
+test "hard towns of each size are the ones that players have shared" {
+  set_time_limit(120s)
+  (scale, pinned) =
+    each(("borough", "0ce3e79e6ccf"), ("city", "fb1fa8e139e3"), ("capital", "58eab8762879"))
+  seeds = List.filled_by(20, seed => seed) + [23_084, 48_889, 99_999]
+  expect fingerprint(seeds.map(seed => "hard-{scale}-{seed}")) == pinned
+}
+
 test "each day's town is the one that players had on that day" {
   year = List.filled_by(12, i => "2027-{(i + 1).zero_pad(2)}-{(28 - 2 * i).zero_pad(2)}")
   expect fingerprint(year + ["2026-12-31", "2028-02-29", "0001-01-01", "9999-12-31"])

@@ -1,7 +1,9 @@
-// The towns that a player can visit: a tour of twelve, one for each day, and endless others.
+// The towns that a player can visit: a tour of twelve, one for each day, a lesson in supposing, and
+// endless others.
 import time { Date }
 import ./fairness { is_fair, one_answer_is_fair }
 import ./grid
+import ./hard_planner { is_hard }
 import ./planner { Plan, has_few_zeros }
 import ./solver { needs_no_guess }
 import ./town { Dials, Town }
@@ -32,7 +34,16 @@ pub table Scale | title: Str | plan: Plan {
 pub const seed_count = 100_000
 pub type Seed = Int where 0 <= it < seed_count
 
-pub type Place = tour(Stop) | daily(Date) | random(Scale, Seed)
+pub type HardScale = Scale where it != :village
+
+pub type Place =
+  | tour(Stop)
+  | daily(Date)
+  | random(Scale, Seed)
+  | hard_lesson
+  | hard(HardScale, Seed)
+
+pub fn Place.needs_supposing(self) -> Bool { self is :hard_lesson | :hard(_, _) }
 
 const name_starts = [
   "Amber", "Arc", "Coil", "Ember", "Flicker", "Fuse", "Glimmer", "Lamp", "Rotor", "Spark", "Tinder",
@@ -46,7 +57,8 @@ pub fn Place.title(self) -> Text {
   match self {
     :tour(stop) => stop.title
     :daily(date) => made_up_name(seed_of(date))
-    :random(_, seed) => made_up_name(seed)
+    :random(_, seed) | :hard(_, seed) => made_up_name(seed)
+    :hard_lesson => "Crossed Wires"
   }
 }
 
@@ -55,6 +67,8 @@ pub fn Place.subtitle(self) -> Text {
     :tour(stop) => "Town {Int(stop) + 1} of {Stop.all.size}"
     :daily(date) => "The town for {date}"
     :random(scale, seed) => "{scale.title} no. {seed}"
+    :hard_lesson => "A lesson in supposing"
+    :hard(scale, seed) => "Hard {scale.title} no. {seed}"
   }
 }
 
@@ -65,7 +79,8 @@ fn made_up_name(seed: Int) -> Text {
 fn seed_of(date: Date) -> Int { (date.year * 100 + date.month) * 100 + date.day }
 
 pub fn Place.town(self) -> Town {
-  claim is_fair(result) and needs_no_guess(result)
+  claim is_fair(result)
+  claim if @needs_supposing() { is_hard(result) } else { needs_no_guess(result) }
 
   match self {
     :tour(stop) => if stop.seed is some(seed) {
@@ -75,6 +90,8 @@ pub fn Place.town(self) -> Town {
     }
     :daily(date) => planner.build(Scale.borough.plan, seed_of(date))
     :random(scale, seed) => planner.build(scale.plan, seed)
+    :hard_lesson => crossed_wires()
+    :hard(scale, seed) => hard_planner.build(scale.plan, seed)
   }
 }
 
@@ -96,6 +113,20 @@ fn first_town() -> Town {
   panic("the first town has to be solved without a guess")
 }
 
+fn crossed_wires() -> Town {
+  claim is_fair(result) and is_hard(result)
+
+  junctions = grid.junctions(4, 3)
+  var dials = Dials()
+  for i, position in [0, 11, 6, 9, 5, 6, 8, 1, 1, 8, 10, 2] { dials[junctions[i]] = position }
+  var town = Town.survey(4, 3, grid.square_lots(4, 3), dials, junctions[4])
+    else panic("Crossed Wires has no gap of six")
+  town.blocks[4].turns = none
+  if not has_few_zeros(town) or not is_hard(town) { panic("Crossed Wires has to be hard") }
+  proof one_answer_is_fair(town)
+  town
+}
+
 fn Stop.plan(self) -> Plan {
   Plan { columns: @columns, rows: @rows, long_blocks: @long_blocks, numbers: @numbers }
 }
@@ -106,12 +137,15 @@ pub fn Place.slug(self) -> Text {
     :tour(stop) => "{Int(stop) + 1}"
     :daily(date) => "{date}"
     :random(scale, seed) => "{scale.name}-{seed}"
+    :hard_lesson => "hard-lesson"
+    :hard(scale, seed) => "hard-{scale.name}-{seed}"
   }
 }
 
 pub fn Place.from_slug(slug: Str) -> Place? {
   if Date.parse(slug) is some(date) { return :daily(date) }
   (name, number) = slug.cut('-')
+  if name == "hard" and number is some(rest) { return hard_place(rest) }
   if number is some(digits) {
     return :random(try Scale.from_name(name), try Seed.of(try digits.to_int()))
   }
@@ -119,7 +153,13 @@ pub fn Place.from_slug(slug: Str) -> Place? {
   Stop.all.map(stop => Place.tour(stop)).first_where(place => place.slug() == slug)
 }
 
+fn hard_place(name: Str) -> Place? {
+  if name == "lesson" { return :hard_lesson }
+  (scale, some(digits)) = name.cut('-') else return none
+  :hard(try HardScale.of(try Scale.from_name(scale)), try Seed.of(try digits.to_int()))
+}
+
 pub proof fn slug_reads_back(place: Place) { claim Place.from_slug(place.slug()) == place }
 
-// A date has hyphens, and so has a random town's slug.
+// A date has hyphens, and so have the slugs of random and hard towns.
 pub fn is_on_tour(slug: Str) -> Bool { not slug.has('-') }

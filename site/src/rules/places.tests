@@ -7,6 +7,25 @@ test "a place reads back from its slug" (stop: Stop, scale: Scale, seed: Seed) {
   expect Place.from_slug(Place.random(scale, seed).slug()) == :random(scale, seed)
 }
 
+test "a hard town reads back from its slug" (scale: HardScale, seed: Seed) {
+  expect Place.from_slug(Place.hard(scale, seed).slug()) == :hard(scale, seed)
+}
+
+expect Place.from_slug("hard-lesson") == :hard_lesson
+expect Place.from_slug("hard-city-7")?.subtitle() == "Hard City no. 7"
+
+expect Place.from_slug(
+  each(
+    "hard-village-1",
+    "hard-city-100000",
+    "hard",
+    "hard-",
+    "hard-city",
+    "hard-7",
+    "hard-lesson-1",
+  )
+) is none
+
 test "only the tour's slugs are on the tour" (place: Place) {
   expect is_on_tour(place.slug()) == (place is :tour(_))
 }

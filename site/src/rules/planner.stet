@@ -53,12 +53,12 @@ fn draft(plan: Plan, edit rng: Rng) -> Town? {
 
 // A corner between two equal dials is ambiguous wherever it's put, so sometimes a neighbor has to
 // move instead.
-fn junction_to_move(stuck: [Junction], town: Town, edit rng: Rng) -> Junction? {
+pub fn junction_to_move(stuck: [Junction], town: Town, edit rng: Rng) -> Junction? {
   junction = try rng.choice(stuck)
   if rng.below(3) == 0 { rng.choice(town.wires_into(junction))?.from } else { junction }
 }
 
-fn survey(plan: Plan, lots: [Lot], dials: Dials, known: Junction) -> Town? {
+pub fn survey(plan: Plan, lots: [Lot], dials: Dials, known: Junction) -> Town? {
   town = try Town.survey(plan.columns, plan.rows, lots, dials, known)
   if has_few_zeros(town) { town } else { none }
 }
@@ -68,7 +68,7 @@ pub fn has_few_zeros(town: Town) -> Bool {
   town.wires.count(wire => wire.gap == 0) <= town.wires.size / 20
 }
 
-fn lay_out(plan: Plan, edit rng: Rng) -> List<Lot> {
+pub fn lay_out(plan: Plan, edit rng: Rng) -> List<Lot> {
   claim cover_exactly(result, plan.columns, plan.rows)
 
   var lots = grid.square_lots(plan.columns, plan.rows)
@@ -101,7 +101,7 @@ proof fn without_a_lot(lots: [Lot], gone: Lot) {
 }
 
 // Random positions, in which neighbors are from one to five steps apart.
-fn scatter(plan: Plan, edit rng: Rng) -> Dials {
+pub fn scatter(plan: Plan, edit rng: Rng) -> Dials {
   var dials = Dials()
   for junction in grid.junctions(plan.columns, plan.rows) {
     neighbors = [junction.moved(-1, 0), junction.moved(0, -1)].filter_map(it => dials.get(it))

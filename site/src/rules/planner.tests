@@ -1,6 +1,7 @@
 import ./hints { next_hint }
 import ./phase { Position }
 import ./places { Place, Stop }
+import ./samples { town_named }
 
 type Side = Int where 2 <= it <= 4
 
@@ -81,4 +82,11 @@ test "a town has the size and the long blocks of its plan, and is the same each 
 test "the same search finds one answer to each town of the tour" {
   set_time_limit(120s)
   expect every_answer(Place.tour(Stop.all[each(0..12)]).town(), []).size == 1
+}
+
+test "the same search finds one answer to Crossed Wires, and to each of twenty Hard Boroughs" {
+  expect every_answer(town_named("hard-lesson"), []) == [[0, 11, 6, 9, 5, 6, 8, 1, 1, 8, 10, 2]]
+  for seed in 0..20 {
+    expect every_answer(town_named("hard-borough-{seed}"), []).size == 1
+  }
 }

@@ -63,7 +63,8 @@ pub fn town_named(slug: Str) -> Town {
 
 // Some of the right dials and arrows, chosen by the seed, and then a few that are made up.
 pub fn scribbles(town: Town, seed: Int, mistakes: Int = 0) -> Marks {
-  (answer, junctions) = (solve_by_supposing(town).dials, town.junctions().filter(it => it != town.known))
+  (answer, junctions) =
+    (solve_by_supposing(town).dials, town.junctions().filter(it => it != town.known))
   var rng = random.new(seed), marks = Marks.start(town)
   for junction in rng.sample(junctions, rng.below(junctions.size)) {
     marks.dials[junction] = answer[junction]

@@ -19,32 +19,74 @@ data Side { from: Size, cell: Size, sign: Int, gap: Int }
 // `closings` has each choice of steps that closes the loop.
 data Ring { sides: List<Side>, closings: List<List<Entry>>, is_always_shown: Bool }
 
-pub type Sketch { columns: Int, sides_into: List<List<Side>>, rings: List<Ring> = [] }
+// Where a step may be found: round a block, or on the wires into a dial.
+type Site = ring(index: Size) | dial(cell: Size)
+
+// `readers` has, for each cell, the sites that depend on it.
+pub type Sketch {
+  columns: Int,
+  sides_into: List<List<Side>>,
+  rings: List<Ring> = [],
+  readers: List<List<Site>>,
+}
 
 pub fn Sketch.new(town: Town, shows_every_loop: Bool = false) -> Sketch {
   dials = town.columns * town.rows
-  var sketch = Sketch { columns: town.columns, sides_into: List.filled(dials, List<Side>()) }
-  for i, wire in town.wires {
-    (from, to, cell) = (sketch.dial_cell(wire.from), sketch.dial_cell(wire.to), dials + i)
-    sketch.sides_into[to].push(Side { from, cell, sign: 1, gap: wire.gap })
-    sketch.sides_into[from].push(Side { from: to, cell, sign: -1, gap: wire.gap })
+  var sketch = Sketch {
+    columns: town.columns,
+    sides_into: List.filled(dials, List<Side>()),
+    readers: List.filled_by(dials + town.wires.size, cell => if cell < dials {
+      [:dial(cell)]
+    } else {
+      List<Site>()
+    }),
   }
 
-  for block in town.blocks {
+  for i, wire in town.wires {
+    (from, to, cell) = (sketch.dial_cell(wire.from), sketch.dial_cell(wire.to), dials + i)
+    sketch.add_side(to, Side { from, cell, sign: 1, gap: wire.gap })
+    sketch.add_side(from, Side { from: to, cell, sign: -1, gap: wire.gap })
+  }
+
+  for index, block in town.blocks {
     sides = block.wires.map(wire => sketch.side_of(wire))
     is_always_shown = shows_every_loop or block.turns is not none
+    for side in sides {
+      sketch.readers[side.cell].push(:ring(index))
+      if not is_always_shown { sketch.readers[side.from].push(:ring(index)) }
+    }
+
     sketch.rings.push(Ring { closings: closings_of(block, sides), sides, is_always_shown })
   }
 
   sketch
 }
 
+fn Sketch.add_side(edit self, to: Size, side: Side) {
+  @sides_into[to].push(side)
+  @readers[side.from].push(:dial(to))
+  @readers[side.cell].push(:dial(to))
+}
+
+// The known generator, the meters of 0, and the arrows that a block's number settles by itself.
+pub fn Sketch.opening(self, town: Town) -> List<Entry> {
+  var found = town.wires.filter(wire => wire.gap == 0).map(wire => @arrow(wire, 0))
+  found.push(Entry { cell: @dial_cell(town.known), value: town.known_position })
+  blank = @blank()
+  for ring in @rings { _ = ring.add_entries(blank, edit found) }
+  found
+}
+
+pub fn Sketch.blank(self) -> Cells { List.filled(@readers.size, none) }
+
 pub fn cells_of(marks: Marks, town: Town) -> Cells {
   town.junctions().map(junction => marks.dials.get(junction).map(position => Int(position)))
     + town.wires.map(wire => marks.arrow_step(wire).map(step => Int(step)))
 }
 
-pub fn Sketch.dial_cell(self, junction: Junction) -> Size { junction.row * @columns + junction.column }
+pub fn Sketch.dial_cell(self, junction: Junction) -> Size {
+  junction.row * @columns + junction.column
+}
 
 pub fn Sketch.arrow(self, wire: Wire, step: Int) -> Entry { @side_of(wire).taking(step) }
 
@@ -66,7 +108,10 @@ fn Side.taking(self, step: Int) -> Entry { Entry { cell: @cell, value: step * @s
 fn closings_of(block: Block, sides: [Side]) -> List<List<Entry>> {
   var closings = List<List<Entry>>(), steps = List.filled(sides.size, 0)
   for backward in 0..1 << sides.size {
-    for i, side in sides { steps[i] = if (backward >> i) % 2 == 1 { -side.gap } else { side.gap } }
+    for i, side in sides {
+      steps[i] = if (backward >> i) % 2 == 1 { -side.gap } else { side.gap }
+    }
+
     if block.allows(steps.sum()) {
       closings.push(List.filled_by(sides.size, i => sides[i].taking(steps[i])))
     }
@@ -75,21 +120,31 @@ fn closings_of(block: Block, sides: [Side]) -> List<List<Entry>> {
   closings
 }
 
-// What one plain step could add, perhaps with repeats. It's none at a dead end.
-pub fn Sketch.next_entries(self, cells: Cells) -> List<Entry>? {
-  var found = List<Entry>()
-  for ring in @rings {
-    if not ring.add_entries(cells, edit found) { return none }
+// Makes an entry, and adds to `found` the plain steps that it opens up, perhaps with repeats. This
+// and the functions below return false at a dead end.
+pub fn Sketch.enter(self, entry: Entry, edit cells: Cells, edit found: List<Entry>) -> Bool {
+  cells[entry.cell] = entry.value
+  for site in @readers[entry.cell] {
+    is_open = match site {
+      :ring(index) => @rings[index].add_entries(cells, edit found)
+      :dial(to) => add_entries_at(to, @sides_into[to], cells, edit found)
+    }
+
+    if not is_open { return false }
   }
 
-  for to, sides in @sides_into {
-    if not add_entries_at(to, sides, cells, edit found) { return none }
-  }
-
-  found
+  true
 }
 
-// This and the next return false at a dead end.
+// Makes these entries, and takes plain steps from them until none is left.
+pub fn Sketch.fill_in(self, take waiting: List<Entry>, edit cells: Cells) -> Bool {
+  while waiting.pop() is some(entry) {
+    if cells[entry.cell] is none and not @enter(entry, edit cells, edit waiting) { return false }
+  }
+
+  true
+}
+
 fn Ring.add_entries(self, cells: Cells, edit found: List<Entry>) -> Bool {
   if not @is_always_shown and @sides.all(side => cells[side.from] is none) { return true }
   first = @closings.find_where(closing => can_all_be_made(closing, cells)) else return false
@@ -131,13 +186,4 @@ fn can_be_made(entry: Entry, cells: Cells) -> Bool {
 
 fn can_all_be_made(entries: [Entry], cells: Cells) -> Bool {
   entries.all(entry => can_be_made(entry, cells))
-}
-
-// Takes plain steps until none is left. It returns false at a dead end.
-pub fn Sketch.fill_in(self, edit cells: Cells) -> Bool {
-  loop {
-    found = @next_entries(cells) else return false
-    if found.is_empty() { return true }
-    for entry in found { cells[entry.cell] = entry.value }
-  }
 }

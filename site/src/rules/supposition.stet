@@ -51,38 +51,41 @@ fn candidates(town: Town, marks: Marks) -> List<Deduction> {
 // The fewest plain steps that lead from a new arrow to a dead end, so none of them is needless.
 pub fn shortest_chain(arrow: Entry, longest: Int, sketch: Sketch, cells: Cells) -> List<Entry>? {
   if cells[arrow.cell] is not none { return none }
-  var supposed = copy cells
-  supposed[arrow.cell] = arrow.value
 
   // Most arrows lead to no dead end at all, which is quick to see.
-  var filled = copy supposed
-  if sketch.fill_in(edit filled) { return none }
+  var scratch = copy cells
+  if sketch.fill_in([arrow], edit scratch) { return none }
+  scratch = cells
   for room in 1..=longest {
-    if chain_within(room, [], sketch, edit supposed) is some(chain) { return chain }
+    if chain_after(arrow, room, [], [], sketch, edit scratch) is some(chain) { return chain }
   }
 
   none
 }
 
-// The same steps can be taken in many orders. So once every chain that has some step has been
-// tried, that step is passed over.
-fn chain_within(
+// `waiting` has the steps that were open before this entry. The same steps can be taken in many
+// orders, so once every chain that has some step has been tried, that step is passed over.
+fn chain_after(
+  entry: Entry,
   room: Int,
+  waiting: [Entry],
   take passed_over: List<Entry>,
   sketch: Sketch,
   edit cells: Cells,
 ) -> List<Entry>? {
-  choices = sketch.next_entries(cells) else return some([])
-  if room == 0 { return none }
-  for entry in choices {
-    if passed_over.has(entry) { continue }
-    cells[entry.cell] = entry.value
-    rest = chain_within(room - 1, copy passed_over, sketch, edit cells)
-    cells[entry.cell] = none
-    if rest is some(chain) { return [entry] + chain }
-    passed_over.push(entry)
+  var choices = List<Entry>()
+  if not sketch.enter(entry, edit cells, edit choices) { return some([]) }
+
+  // A chain is easier to follow if each step comes straight after the one that it rests on.
+  if room > 0 { choices.extend(waiting) } else { choices.clear() }
+  for i, next in choices {
+    if cells[next.cell] is not none or passed_over.has(next) { continue }
+    rest = chain_after(next, room - 1, choices[i + 1..], copy passed_over, sketch, edit cells)
+    if rest is some(chain) { return [next] + chain }
+    passed_over.push(next)
   }
 
+  cells[entry.cell] = none
   none
 }
 
