@@ -77,3 +77,74 @@ test "a hint says where its steps start, since the loop tool may start elsewhere
   expect hint_text(tab)
     == "B2 leads B1. If B1 led, the steps from B1 round block B1–C2 would be −2, −4, −3, +3. Those can't total −12."
 }
+
+fn pencil_in_until_a_supposition(tab: BrowserTab) {
+  tab.press("h")
+  while tab.count(css(".sequel")) == 0 {
+    tab.press_in("Pencil it in", "enter")
+    tab.press("h")
+  }
+}
+
+// What the map's tag says at this place.
+fn tag_at(tab: BrowserTab, place: Str) -> List<Text> { tab.texts(css(".step[data-at='{place}']")) }
+
+test "in Crossed Wires, one supposition is told and traced, and plain hints do the rest" {
+  set_time_limit(120s)
+  tab = open_tab("/?town=hard-lesson")
+  pencil_in_until_a_supposition(tab)
+  stall = "12 11 6 . 5 6 . . 1 8 . ."
+  expect readings(tab) == stall and tab.count(css(".wire.pointed")) == 8
+  expect tab.texts(css(".hint p, .hint li")) == [
+    "C2 leads C1. Suppose C1 led.",
+    "C2 would be at 4. It's 2 steps behind C1's 6.",
+    "C3 would lead C2. Otherwise C3 would be at 2. That's 6 from B3's 8, but their meter reads 2.",
+    "D2 would lead C2. Otherwise the steps from C2 round block C2–D3 would be −5, ±1, ±4, −2. Those can't total 0.",
+    "But then the steps from C1 round block C1–D2 would be ±3, ±4, −5, +2. Those can't total 0.",
+  ]
+
+  expect tab.texts(css(".step")) == ["?", "1", "2", "3"]
+  for (place, tag) in [
+    ("C1 leads C2", "?"), ("C2", "1"), ("C3 leads C2", "2"), ("D2 leads C2", "3"),
+  ] {
+    expect tag_at(tab, place) == [tag]
+  }
+
+  expect tab.attribute(css(".breakdown"), "data-at") == "C1–D2"
+  tab.press_in("Pencil it in", "enter")
+  expect readings(tab) == stall and tab.count(css(".wire.pointed")) == 9
+  expect tab.is_visible("Meter C1–C2 reads 2, C2 leads") and tab.count(css(".trail")) == 0
+  while tab.is_enabled("Hint") {
+    tab.press("h")
+    expect tab.count(css(".sequel, .trail")) == 0
+    tab.press_in("Pencil it in", "enter")
+  }
+
+  expect readings(tab) == "12 11 6 9 5 6 8 1 1 8 10 2"
+}
+
+test "a supposition counts as one hint, stays as a trial opens, and fits a phone" {
+  set_time_limit(120s)
+  tab = open_tab("/?town=hard-lesson")
+  tab.resize(360, 700)
+  set_dials(tab, "A1=12 B1=11 C1=6 B2=6 A3=1 B3=8")
+  tab.click("Hint")
+  tab.click("Suppose")
+  expect tab.count(css(".sequel")) == 1 and not tab.overflows_horizontally(css("html"))
+  set_dials(tab, "D1=9 C2=8 D2=1 C3=10 D3=2")
+  expect tab.is_visible("All 12 generators are in step. You've had 1 hint in this town.")
+}
+
+test "a conflict at a meter is pointed out there, and left behind on the way to a smaller town" {
+  set_time_limit(120s)
+  tab = open_tab("/?town=hard-borough-120")
+  pencil_in_until_a_supposition(tab)
+  expect tab.texts(css(".conflict"))
+    == ["But then D1's 12 would be 0 from C1's 12, and their meter reads 4."]
+  expect tab.attribute(css(".breakdown"), "data-at") == "C1–D1"
+  tab.press_in(css(".sequel"), "down")
+  expect tab.is_focused(css(".sequel"))
+  tab.click("Towns")
+  tab.click("First Light")
+  expect readings(tab) == "12 . . . . ." and tab.count(css(".sequel, .trail")) == 0
+}

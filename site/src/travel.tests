@@ -63,7 +63,16 @@ test "a random town's address gives a friend the same town" {
 
 // The pinned towns are made by native code, and a player's by the page's JavaScript.
 test "a link draws the very town that's pinned" {
-  slug = each("11", "2027-01-08", "village-0", "borough-23084", "city-7", "capital-99999", "hard-lesson", "hard-capital-99999")
+  slug = each(
+    "11",
+    "2027-01-08",
+    "village-0",
+    "borough-23084",
+    "city-7",
+    "capital-99999",
+    "hard-lesson",
+    "hard-capital-99999",
+  )
   (town, tab) = (town_named(slug), open_tab("/?town={slug}"))
   expect tab.texts(css("{dial(town.known.name())}.known")) == ["{numeral(town.known_position)}"]
   expect tab.count(css(".wire")) == town.wires.size and tab.count(css(".block")) == town.blocks.size

@@ -4,26 +4,31 @@ p { margin: 0; font-size: 1rem; line-height: 1.45 }
 .advice { max-width: 48rem; margin: auto; color: #c5d0ec; text-align: center; text-wrap: balance }
 
 .hint {
-  display: flex;
+  display: grid;
+  grid-template-columns: 1fr auto;
   align-items: center;
-  justify-content: space-between;
-  gap: 1rem;
+  gap: 0.25rem 1rem;
   padding: 0.7rem 1rem;
   border: 1px solid var(--hint);
   border-radius: 12px;
   background: #10302f;
 }
 
-.hint ol { margin: 0.25rem 0; padding-inline-start: 1.5rem }
-.hint li { margin: 0 }
-.hint li::marker { color: var(--hint); font-weight: 700 }
 .hint strong { color: var(--hint) }
-.hint button { flex: none; background: var(--hint); color: var(--night) }
+.hint button { grid-area: 1 / 2; background: var(--hint); color: var(--night) }
 .correction { color: #ffb3b3 }
+
+/* A long supposition scrolls, so that there's room to follow it on the map. */
+.sequel { grid-column: 1 / -1; max-height: 26vh; overflow-y: auto; font-size: 0.875rem }
+.sequel ol { margin: 0; padding-inline-start: 1.5rem }
+.sequel li, .sequel p { margin: 0 0 0.15rem; font-size: inherit; line-height: 1.35 }
+.sequel li::marker { color: var(--hint); font-weight: 700 }
+.conflict { color: #ffb3b3 }
 
 @media (max-width: 52rem) {
   .caption { min-height: 0 }
   p { font-size: 0.875rem }
   .advice { text-align: start; text-wrap: wrap }
+  .sequel { max-height: none }
   .hint { gap: 0.5rem; padding: 0.5rem 0.7rem }
 }

@@ -38,19 +38,20 @@ view HintCard(hint: Hint) {
   live is_correction = corrects(hint.deduction, game.marks)
 
   <div class="hint">
-    <div class="words">
-      <p>
-        if @is_correction { <span class="correction">"One of your marks is off. "</span> }
-        <strong>{conclusion(hint.deduction)}</strong>
-        " {reason(hint, game.town)}"
-      </p>
-      if sequel(hint, game.town) is some(told) {
+    <p>
+      if @is_correction { <span class="correction">"One of your marks is off. "</span> }
+      <strong>{conclusion(hint.deduction)}</strong>
+      " {reason(hint, game.town)}"
+    </p>
+    if sequel(hint, game.town) is some(told) {
+      // Here the arrow keys scroll, and don't move between dials.
+      <div class="sequel" role="group" aria-label="What would follow" tabindex="0" on.keydown.up={event.stop_propagation()} on.keydown.down={event.stop_propagation()}>
         <ol>
           for i, step in told.steps key i { <li>{step}</li> }
         </ol>
         <p class="conflict">{told.conflict}</p>
-      }
-    </div>
+      </div>
+    }
     <button on.click={game.follow_hint()}>
       if @is_correction { "Correct it" } else { "Pencil it in" }
     </button>

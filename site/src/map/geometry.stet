@@ -41,3 +41,10 @@ pub fn at_middle(wire: Wire) -> Text {
   y = (wire.from.row + wire.to.row) * pitch / 2
   "translate({x} {y})"
 }
+
+// The degrees by which to turn something that points right, so that it points at the wire's leader.
+pub fn heading(wire: Wire, step: Int) -> Int {
+  (ahead, behind) = (wire.leader(step), wire.leader(-step))
+  is_backward = ahead.column < behind.column or ahead.row < behind.row
+  (if wire.from.row == wire.to.row { 0 } else { 90 }) + (if is_backward { 180 } else { 0 })
+}

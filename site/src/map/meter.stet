@@ -3,7 +3,7 @@
 import ../rules/town { Wire }
 import ../game
 import ../rules/moves { meter_click }
-import ./geometry { at_middle }
+import ./geometry { at_middle, heading }
 import ./target { Target }
 
 const plain_case = "M-8 -9 H8 Q11 -9 11 -6 V6 Q11 9 8 9 H-8 Q-11 9 -11 6 V-6 Q-11 -9 -8 -9 Z"
@@ -11,8 +11,6 @@ const pointed_case = "M-13 -9 H7 L17 0 L7 9 H-13 L-9.5 0 Z"
 
 pub view Meter(wire: Wire) {
   live step = game.marks.shown_step(wire) else 0
-  live heading =
-    (if wire.from.row == wire.to.row { 0 } else { 90 }) + (if @step < 0 { 180 } else { 0 })
   live is_hinted =
     game.hint?.deduction.wire() is some(hinted) and (hinted == wire or hinted == wire.reversed())
 
@@ -28,7 +26,7 @@ pub view Meter(wire: Wire) {
     transform={at_middle(wire)}
   >
     if @is_hinted { <circle class="spotlight" r="19"/> }
-    <g class="turned" transform="rotate({@heading})">
+    <g class="turned" transform="rotate({heading(wire, @step)})">
       <path class="cable" d="M-28 0 H28"/>
       <path class="case" d={if @step == 0 { plain_case } else { pointed_case }}/>
     </g>

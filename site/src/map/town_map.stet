@@ -5,6 +5,7 @@ import ./block { CityBlock }
 import ./dial { Dial }
 import ./geometry { pitch }
 import ./meter { Meter }
+import ./trail { Trail }
 
 // Room for the outer dials and, at the top and the left, for the letters and numbers.
 const near_margin = 44
@@ -40,5 +41,6 @@ pub view TownMap() {
     for index, block in game.town.blocks key index { <CityBlock block={block} index={index}/> }
     for index, wire in game.town.wires key index { <Meter wire={wire}/> }
     for index, junction in game.town.junctions() key index { <Dial junction={junction}/> }
+    if game.hint is some(hint) { <Trail deduction={hint.deduction}/> }
   </svg>
 }
