@@ -63,6 +63,15 @@ test "keys don't reach the town while the rules are open" {
   expect not tab.is_visible("Pencilling") and readings(tab) == "12 . . . . ."
 }
 
+test "the rules explain a supposition with a picture, and list a trial's keys" {
+  tab = open_tab("/")
+  tab.click("Rules")
+  expect tab.texts(css(".supposing svg text")) == ["?", "1", "2", "3"]
+  expect tab.has_text(css(".supposing"), "the first meter points the other way")
+  tab.click("Keyboard")
+  expect tab.is_visible("Suppose: open a trial") and tab.is_visible("Drop the trial's marks")
+}
+
 test "the largest town and its workbench fit a small phone" {
   tab = open_tab("/?town=12")
   tab.resize(340, 700)
@@ -72,5 +81,5 @@ test "the largest town and its workbench fit a small phone" {
 
 test "random play never breaks the page" {
   set_time_limit(120s)
-  open_tab("/?town={each(1, 4)}").run_random_steps(150)
+  open_tab("/?town={each("1", "4", "hard-lesson")}").run_random_steps(150)
 }

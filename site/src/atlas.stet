@@ -4,7 +4,7 @@ import widgets/dialog
 import ./game
 import ./rules/grid
 import ./rules/notebook { most_sheets }
-import ./rules/places { Place, Scale, Stop }
+import ./rules/places { HardScale, Place, Scale, Stop }
 import ./travel
 
 pub view Atlas(on.close) {
@@ -48,6 +48,28 @@ pub view Atlas(on.close) {
           columns={scale.plan.columns}
           rows={scale.plan.rows}
           on.click={visit(travel.random_place(scale))}
+        />
+      }
+    </div>
+    <header>
+      <hgroup><h2>"Hard towns"</h2><p>"Suppose one generator leads, and see what breaks."</p></hgroup>
+    </header>
+    <div class="tiles">
+      <Tile
+        title={Place.hard_lesson.title()}
+        columns={4}
+        rows={3}
+        is_lit={game.has_lit(:hard_lesson)}
+        aria-current={if game.place == :hard_lesson { "true" }}
+        on.click={visit(:hard_lesson)}
+      />
+      for scale in Scale.all {
+        hard = HardScale.of(scale) else continue
+        <Tile
+          title="Hard {scale.title}"
+          columns={scale.plan.columns}
+          rows={scale.plan.rows}
+          on.click={visit(travel.hard_place(hard))}
         />
       }
     </div>

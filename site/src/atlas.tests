@@ -87,6 +87,14 @@ test "Carry on counts the marks that Drop would bring back" {
   expect readings(tab).starts_with("1 ")
 }
 
+test "Carry on lists Crossed Wires and the hard towns" {
+  tab = open_tab("/?town=hard-lesson")
+  touch(tab, wire("A1–B1"))
+  tab.visit("/?town=hard-city-7")
+  touch(tab, wire("A1–A2"))
+  expect look_up_entries(tab) == ["Lampmouth Hard City no. 7", "Crossed Wires A lesson in supposing"]
+}
+
 test "Carry on follows another tab while it's open, and works by keyboard" {
   (tab, other) = (open_tab("/"), open_tab("/?town=city-7"))
   tab.press_in("Towns", "enter")
@@ -95,7 +103,7 @@ test "Carry on follows another tab while it's open, and works by keyboard" {
   other.visit("/?town=2027-01-07")
   set_dials(other, "A1=3")
   expect entries(tab) == [ambermouth, lampmouth]
-  tab.press_in("Capital", "tab")
+  tab.press_in("Hard Capital", "tab")
   tab.press("tab")
   expect tab.is_focused(lampmouth)
   tab.press("enter")

@@ -119,3 +119,27 @@ test "a link that names no town says so" {
   expect tab.is_visible("That link names no town, so here's First Light.")
   expect tab.address() == "/?town=1"
 }
+
+test "Towns offers Crossed Wires and then the hard towns, each in its namesake's size" {
+  (name, dials) = each(("Borough", 16), ("City", 25), ("Capital", 30))
+  tab = open_tab("/")
+  tab.click("Towns")
+  expect tab.texts(css(".tile"))[16..]
+    == ["Crossed Wires", "Hard Borough", "Hard City", "Hard Capital"]
+  tab.click("Hard {name}")
+  number =
+    tab.address().strip_prefix("/?town=hard-{name.lower_ascii()}-") else panic("it's another kind")
+  expect tab.is_visible("Hard {name} no. {number}") and tab.count(css(".dial")) == dials
+}
+
+test "after Crossed Wires comes a Hard Borough, and after a hard town another of its kind" {
+  set_time_limit(120s)
+  (slug, next) = each(("hard-lesson", "hard-borough-"), ("hard-city-7", "hard-city-"))
+  tab = open_tab("/?town={slug}")
+  light(tab, slug)
+  tab.click("Next town")
+  expect tab.address().starts_with("/?town={next}") and tab.address() != "/?town={slug}"
+  tab.click("Towns")
+  expect tab.is_visible("0 of 12 towns lit")
+  expect tab.is_visible("Crossed Wires, lit") == (slug == "hard-lesson")
+}

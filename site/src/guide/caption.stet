@@ -11,14 +11,19 @@ table lesson(place: Place, is_under_way: Bool) -> Str? {
   :tour(:candlewick)     | _     => "Round a block marked −1, the steps make one full turn backward, and total −12. Two blocks walk the wire between them in opposite directions, so a + in one is a − in the other."
   :tour(:little_dimming) | _     => "A block with no number is still a loop. Its steps have to come back to the dial that they left, so they total 0, +12 or −12."
   :tour(:long_acre)      | _     => "A long block has six wires, and often closes in several ways. Settle some of its wires from the blocks beside it first."
+  :hard_lesson           | _     => "This town needs a supposition. Start beside the golden generator. When nothing more is certain, press Suppose, point one of C2's meters, and mark what has to follow. If a loop can't close, press Drop, and point that meter the other way. If nothing breaks, Drop and try the opposite."
   _                      | _     => none
 }
 
-fn advice(town: Town) -> Text {
+fn advice(place: Place, town: Town) -> Text {
   opening = if town.starting_block() is none {
     "Copy the golden generator across its meter of 0, then start at a block that shows a turn."
   } else {
     "Start beside the golden generator."
+  }
+
+  if place.needs_supposing() {
+    return "{opening} This town needs a supposition: when nothing more is certain, press Suppose, point a meter, and see what breaks. There's one answer."
   }
 
   "{opening} If a loop closes in more than one way, mark only what's certain, and try another, even a numbered one that's far off. There's one answer, and it needs no guess."
@@ -29,7 +34,9 @@ pub view Caption() {
     if game.hint is some(hint) {
       <HintCard hint={hint}/>
     } else if not game.is_lit {
-      <p class="advice">{lesson(game.place, game.marks.dials.size > 3) else advice(game.town)}</p>
+      <p class="advice">
+        {lesson(game.place, game.marks.dials.size > 3) else advice(game.place, game.town)}
+      </p>
     }
   </div>
 }
@@ -45,7 +52,14 @@ view HintCard(hint: Hint) {
     </p>
     if sequel(hint, game.town) is some(told) {
       // Here the arrow keys scroll, and don't move between dials.
-      <div class="sequel" role="group" aria-label="What would follow" tabindex="0" on.keydown.up={event.stop_propagation()} on.keydown.down={event.stop_propagation()}>
+      <div
+        class="sequel"
+        role="group"
+        aria-label="What would follow"
+        tabindex="0"
+        on.keydown.up={event.stop_propagation()}
+        on.keydown.down={event.stop_propagation()}
+      >
         <ol>
           for i, step in told.steps key i { <li>{step}</li> }
         </ol>

@@ -1,7 +1,8 @@
 import test_tabs { BrowserTab, css, open_tab }
 import ../rules/marks { Marks }
-import ../rules/samples { town_named }
-import ../rules/solver { deductions }
+import ../rules/samples { at, town_named }
+import ../rules/solver { deductions, solve }
+import ../rules/supposition { next_deductions }
 import ../rules/town { Block, Town }
 
 with test_tabs
@@ -27,6 +28,18 @@ test "with a turn beside the golden generator, the advice is to start there" {
 
 test "a town that teaches the game has its lesson in place of that advice" {
   expect advice_in(open_tab("/?town=4")).starts_with("A long block has six wires")
+}
+
+test "the advice in a hard town says that it needs a supposition" {
+  words = advice_in(open_tab("/?town={each("hard-lesson", "hard-borough-0", "hard-city-7")}"))
+  expect words.contains("This town needs a supposition") and words.contains(start_beside)
+  expect not words.contains("needs no guess")
+}
+
+test "any of the meters that Crossed Wires' advice names can be settled by supposing" {
+  expect advice_in(open_tab("/?town=hard-lesson")).contains("point one of C2's meters")
+  town = town_named("hard-lesson")
+  expect next_deductions(town, solve(town)).count(it => it.wire().touches(at("C2"))) == 4
 }
 
 // The blocks in which the solver finds an arrow before anything is marked.

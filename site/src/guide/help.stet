@@ -7,6 +7,7 @@ import ../rules/grid { Junction, Lot }
 import ../rules/phase { Step }
 import ../rules/town { Wire }
 import ../rules/walk { Leg, Walk }
+import ./knot { Knot }
 
 // A walk round a square block from twelve o'clock, of which only the first legs are decided.
 fn example(steps: [Step], decided: Int = 4) -> Walk {
@@ -48,6 +49,7 @@ pub view Help(on.close) {
       </li>
       <li><b>"Red"</b>" shows a wire or a block where your marks can't all be right."</li>
     </ul>
+    <Supposing/>
     <details><summary>"Keyboard"</summary><KeyList/></details>
   </dialog.Dialog>
 }
@@ -76,4 +78,27 @@ view Rules() {
       </figcaption>
     </figure>
   </div>
+}
+
+view Supposing() {
+  <h3>"Supposing"</h3>
+  <figure class="supposing">
+    <Knot/>
+    <figcaption>
+      <p>
+        <b>"A hard town needs a supposition. "</b>
+        "When nothing more is certain, point one meter (?) and mark what has to follow (1, 2, 3). "
+        "If a loop then can't close (×), or a meter disagrees with its two dials, the first meter "
+        "points the other way. There's always a meter for which six steps are enough."
+      </p>
+      <p>
+        <b>"Suppose"</b>
+        " opens a trial, in which new marks are hollow. "
+        <b>"Drop"</b>
+        " puts back the marks that you had, and "
+        <b>"Keep"</b>
+        " leaves them as they are."
+      </p>
+    </figcaption>
+  </figure>
 }

@@ -27,7 +27,7 @@ pub view Trail(deduction: Deduction) {
 }
 
 // A tag beside a meter, which points at the generator that would lead.
-view Pointer(wire: Wire, step: Int, label: Str) {
+pub view Pointer(wire: Wire, step: Int, label: Str) {
   live offset = if wire.from.row == wire.to.row { "0 -20" } else { "21 0" }
 
   <g
@@ -62,7 +62,7 @@ view Breakdown(dead_end: DeadEnd) {
   }
 }
 
-view Cross(x: Int, y: Int) {
+pub view Cross(x: Int, y: Int) {
   <g class="cross" transform="translate({x} {y})">
     <circle r="10"/>
     <path d="M-4 -4 L4 4 M4 -4 L-4 4"/>

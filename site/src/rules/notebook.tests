@@ -55,3 +55,10 @@ test "a saved trial is closed if its town is lit, or if Drop would light it" {
   notebook.write("1", Sheet { marks, before_trial: before }, false)
   expect notebook.sheet_for("1", pair_of_blocks()) == Sheet { marks }
 }
+
+test "Crossed Wires and the hard towns count toward the hundred" {
+  var notebook = Notebook {}
+  notebook.write("hard-lesson", Sheet {}, false)
+  for number in 0..100 { notebook.write("hard-city-{number}", Sheet {}, false) }
+  expect notebook.sheets.size == 100 and not notebook.sheets.has("hard-lesson")
+}
