@@ -52,7 +52,9 @@ pub view Atlas(on.close) {
       }
     </div>
     <header>
-      <hgroup><h2>"Hard towns"</h2><p>"Suppose one generator leads, and see what breaks."</p></hgroup>
+      <hgroup>
+        <h2>"Hard towns"</h2><p>"Suppose one generator leads, and see what breaks."</p>
+      </hgroup>
     </header>
     <div class="tiles">
       <Tile

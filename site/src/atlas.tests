@@ -92,7 +92,8 @@ test "Carry on lists Crossed Wires and the hard towns" {
   touch(tab, wire("A1–B1"))
   tab.visit("/?town=hard-city-7")
   touch(tab, wire("A1–A2"))
-  expect look_up_entries(tab) == ["Lampmouth Hard City no. 7", "Crossed Wires A lesson in supposing"]
+  expect look_up_entries(tab)
+    == ["Lampmouth Hard City no. 7", "Crossed Wires A lesson in supposing"]
 }
 
 test "Carry on follows another tab while it's open, and works by keyboard" {

@@ -29,8 +29,7 @@ pub data Sequel { steps: List<Text>, conflict: Text }
 
 pub fn sequel(hint: Hint, town: Town) -> Sequel? {
   :lead(wire, step, :supposing(steps, dead_end)) = hint.deduction else return none
-  var marks = copy hint.basis, told = List<Text>()
-  marks.draw_arrow(wire, -step)
+  var marks = hint.basis.with_arrow(wire, -step), told = List<Text>()
   for it in steps {
     told.push(supposed_step(it, town, marks))
     it.write_on(edit marks)
@@ -72,9 +71,7 @@ fn clash(dead_end: DeadEnd, town: Town, marks: Marks) -> Text {
 // What would go wrong if the walk along `wire` took `step`.
 fn consequence(wire: Wire, step: Step, conflict: Conflict, town: Town, basis: Marks) -> Text {
   if conflict is :around(index, _) {
-    var supposed = copy basis
-    supposed.draw_arrow(wire, step)
-    return broken_loop(town.blocks[index], town, supposed)
+    return broken_loop(town.blocks[index], town, basis.with_arrow(wire, step))
   }
 
   landed =

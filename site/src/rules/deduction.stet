@@ -34,12 +34,10 @@ pub fn Deduction.wire(self) -> Wire {
 // a loop or a dial, either at once or after a few plain steps.
 pub fn Deduction.follows_from(self, town: Town, marks: Marks) -> Bool {
   :lead(wire, step, :supposing(steps, dead_end)) = self else return @is_plain_step(town, marks)
-  var supposed = marks
-  supposed.draw_arrow(wire, -step)
   step.abs() == wire.gap
     and town.has_wire(wire)
     and steps.size <= most_steps
-    and dead_end.is_reached_by(steps, town, supposed)
+    and dead_end.is_reached_by(steps, town, marks.with_arrow(wire, -step))
 }
 
 pub fn Deduction.is_plain_step(self, town: Town, marks: Marks) -> Bool {
@@ -77,13 +75,12 @@ fn Conflict.rules_out(self, wire: Wire, step: Step, town: Town, marks: Marks) ->
   }
 }
 
-fn DeadEnd.is_reached_by(self, steps: [Deduction], town: Town, take marks: Marks) -> Bool {
+fn DeadEnd.is_reached_by(self, steps: [Deduction], town: Town, marks: Marks) -> Bool {
   decreases steps.size
 
   first = steps.first() else return @is_shown_in(town, marks)
-  if not first.is_plain_step(town, marks) { return false }
-  first.write_on(edit marks)
-  @is_reached_by(steps[1..], town, marks)
+  first.is_plain_step(town, marks)
+    and @is_reached_by(steps[1..], town, first.written_on(copy marks))
 }
 
 pub fn DeadEnd.is_shown_in(self, town: Town, marks: Marks) -> Bool {
@@ -138,6 +135,11 @@ pub fn Deduction.write_on(self, edit marks: Marks) {
   }
 }
 
+fn Deduction.written_on(self, take marks: Marks) -> Marks {
+  @write_on(edit marks)
+  marks
+}
+
 pub fn Deduction.is_shown_by(self, marks: Marks) -> Bool {
   match self {
     :lead(wire, step, _) => marks.shown_step(wire) == step
@@ -158,17 +160,61 @@ pub proof fn is_sound(deduction: Deduction, town: Town, marks: Marks, answer: Di
   require deduction.follows_from(town, marks)
   claim deduction.is_true_of(answer)
 
-  if deduction is :lead(_, _, :around(index, side)) {
-    true_total_is_listed(town.blocks[index].wires, 0, side, marks, answer)
+  if deduction is :lead(wire, step, :supposing(steps, dead_end)) {
+    // If the opposite arrow were right, its steps couldn't have reached a dead end.
+    if wire.step_in(answer) != step {
+      right_marks_reach_no_dead_end(dead_end, steps, town, marks.with_arrow(wire, -step), answer)
+    }
+  } else {
+    plain_step_is_sound(deduction, town, marks, answer)
   }
 }
 
-proof fn true_total_is_listed(wires: [Wire], first: Size, side: Size, marks: Marks, answer: Dials) {
-  require first <= wires.size and side < wires.size
+proof fn plain_step_is_sound(deduction: Deduction, town: Town, marks: Marks, answer: Dials) {
+  require town.is_solved_by(answer) and marks.are_true_of(answer)
+  require deduction.is_plain_step(town, marks)
+  claim deduction.is_true_of(answer)
+
+  if deduction is :lead(wire, _, :around(index, side)) {
+    true_total_is_listed(town.blocks[index].wires, 0, side, wire.step_in(answer), marks, answer)
+  }
+}
+
+proof fn right_marks_reach_no_dead_end(
+  dead_end: DeadEnd,
+  steps: [Deduction],
+  town: Town,
+  marks: Marks,
+  answer: Dials,
+) {
+  require town.is_solved_by(answer) and marks.are_true_of(answer)
+  claim not dead_end.is_reached_by(steps, town, marks)
+  decreases steps.size
+
+  if steps.first() is some(first) {
+    if first.is_plain_step(town, marks) {
+      plain_step_is_sound(first, town, marks, answer)
+      right_marks_reach_no_dead_end(dead_end, steps[1..], town, first.written_on(marks), answer)
+    }
+  } else if dead_end is :block(index) and town.blocks.get(index) is some(block) {
+    true_total_is_listed(block.wires, 0, block.wires.size, 0, marks, answer)
+  }
+}
+
+proof fn true_total_is_listed(
+  wires: [Wire],
+  first: Size,
+  side: Size,
+  step: Step,
+  marks: Marks,
+  answer: Dials,
+) {
+  require first <= wires.size and (side >= wires.size or step == wires[side].step_in(answer))
   require wires.all(wire => wire.fits(answer)) and marks.are_true_of(answer)
-  claim totals_from(wires, first, side, wires[side].step_in(answer), marks)
-    .has(total_steps(wires[first..], answer))
+  claim totals_from(wires, first, side, step, marks).has(total_steps(wires[first..], answer))
   decreases wires.size - first
 
-  if first < wires.size { true_total_is_listed(wires, first + 1, side, marks, answer) }
+  if first < wires.size {
+    true_total_is_listed(wires, first + 1, side, step, marks, answer)
+  }
 }

@@ -88,6 +88,11 @@ pub fn Marks.draw_arrow(edit self, wire: Wire, step: Step) {
   if step < 0 { @arrows.add(wire.reversed()) }
 }
 
+pub fn Marks.with_arrow(take self, wire: Wire, step: Step) -> Marks {
+  @draw_arrow(wire, step)
+  self
+}
+
 // Whether every one of these marks is right, if `answer` is where the generators really stand.
 pub spec fn Marks.are_true_of(self, answer: Dials) -> Bool {
   (every junction, position in @dials { answer.get(junction) == position })
