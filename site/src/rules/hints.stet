@@ -2,7 +2,7 @@
 // the player has right, so that it never builds on one of their mistakes.
 import ./deduction { Deduction, is_sound }
 import ./marks { Marks }
-import ./solver { are_forced, write_all }
+import ./solver { are_forced, deductions, write_all }
 import ./supposition { next_deductions }
 import ./town { Dials, Town }
 
@@ -23,6 +23,11 @@ pub spec fn Hint.is_good_for(self, town: Town, marks: Marks) -> Bool {
 pub fn next_hint(town: Town, marks: Marks) -> Hint? {
   require marks.dials.get(town.known) == town.known_position
   claim if result is some(hint) { hint.is_good_for(town, marks) }
+
+  // It supposes only when the solver has no plain step left.
+  claim if result is some(hint) and hint.deduction is :lead(_, _, :supposing(_, _)) {
+    deductions(town, hint.basis).is_empty()
+  }
 
   var basis = Marks.start(town)
   loop {

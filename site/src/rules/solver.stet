@@ -3,11 +3,13 @@ import ./deduction { Conflict, Deduction, counted_position, is_sound }
 import ./marks { Marks }
 import ./town { Block, Dials, Town, Wire }
 
-// All that can be added to `marks` by one deduction, easiest first.
+// All that can be added to `marks` by one plain step, easiest first.
 pub fn deductions(town: Town, marks: Marks) -> List<Deduction> {
-  claim every deduction in result { deduction.follows_from(town, marks) }
+  claim every it in result {
+    it.is_plain_step(town, marks) and it.follows_from(town, marks)
+  }
 
-  candidates(town, marks).filter(candidate => candidate.follows_from(town, marks))
+  candidates(town, marks).filter(candidate => candidate.is_plain_step(town, marks))
 }
 
 // This only proposes. Nothing rests on it but that a deduction is found when there is one.
@@ -92,7 +94,7 @@ pub fn write_all(found: [Deduction], town: Town, edit marks: Marks) {
   }
 }
 
-// Everything that can be deduced, starting from the known generator.
+// Everything that plain steps can deduce, starting from the known generator.
 pub fn solve(town: Town) -> Marks {
   claim are_forced(result, town)
 
@@ -119,6 +121,7 @@ pub spec fn has_one_answer(town: Town) -> Bool {
   }
 }
 
+// Whether plain steps alone finish the town.
 pub fn needs_no_guess(town: Town) -> Bool {
   claim if result { has_one_answer(town) }
 
