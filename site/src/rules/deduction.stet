@@ -41,7 +41,6 @@ pub fn Deduction.follows_from(self, town: Town, marks: Marks) -> Bool {
 }
 
 pub fn Deduction.is_plain_step(self, town: Town, marks: Marks) -> Bool {
-  // So one supposition is never inside another.
   claim if result { self is not :lead(_, _, :supposing(_, _)) }
 
   // A block that shows neither a number nor a dial settles nothing.
@@ -198,6 +197,30 @@ proof fn right_marks_reach_no_dead_end(
     }
   } else if dead_end is :block(index) and town.blocks.get(index) is some(block) {
     true_total_is_listed(block.wires, 0, block.wires.size, 0, marks, answer)
+  }
+}
+
+// A supposition has at most six steps, and is never inside another.
+pub proof fn is_short_and_flat(deduction: Deduction, town: Town, marks: Marks) {
+  require deduction.follows_from(town, marks)
+  claim if deduction is :lead(_, _, :supposing(steps, _)) { steps.size <= 6 and are_plain(steps) }
+
+  if deduction is :lead(wire, step, :supposing(steps, dead_end)) {
+    only_plain_steps_reach(dead_end, steps, town, marks.with_arrow(wire, -step))
+  }
+}
+
+spec fn are_plain(steps: [Deduction]) -> Bool {
+  every step in steps { step is not :lead(_, _, :supposing(_, _)) }
+}
+
+proof fn only_plain_steps_reach(dead_end: DeadEnd, steps: [Deduction], town: Town, marks: Marks) {
+  require dead_end.is_reached_by(steps, town, marks)
+  claim are_plain(steps)
+  decreases steps.size
+
+  if steps.first() is some(first) {
+    only_plain_steps_reach(dead_end, steps[1..], town, first.written_on(marks))
   }
 }
 

@@ -1,6 +1,6 @@
 // The plain steps again, on a town that's been reduced to numbers. A search for suppositions tries
-// thousands of steps, which would take seconds with Marks. This only proposes, and
-// `Deduction.follows_from` decides.
+// thousands of steps, which would take seconds with Marks. No hint is given on its word alone,
+// since `Deduction.follows_from` checks each one.
 import ./deduction { Deduction }
 import ./grid { Junction }
 import ./marks { Marks }
@@ -35,13 +35,10 @@ pub fn Sketch.new(town: Town, shows_every_loop: Bool = false) -> Sketch {
   var sketch = Sketch {
     columns: town.columns,
     sides_into: List.filled(dials, List<Side>()),
-    readers: List.filled_by(dials + town.wires.size, cell => if cell < dials {
-      [:dial(cell)]
-    } else {
-      List<Site>()
-    }),
+    readers: List.filled(dials + town.wires.size, List<Site>()),
   }
 
+  for cell in 0..dials { sketch.readers[cell].push(:dial(cell)) }
   for i, wire in town.wires {
     (from, to, cell) = (sketch.dial_cell(wire.from), sketch.dial_cell(wire.to), dials + i)
     sketch.add_side(to, Side { from, cell, sign: 1, gap: wire.gap })
