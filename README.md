@@ -25,9 +25,9 @@ It's written in Stet, whose pages are experimental, and has only been tried in C
 - A hint settles which generator leads only when the opposite choice conflicts with a shown loop or dial. The brief doesn't say whether a block with no number is a shown loop. Here it counts only once one of its dials is set, and the hint names that dial.
 - Hints never look at the answer. They retrace the reasoning from the known generator, and correct a wrong mark when they come to it. A hint may also just count along an arrow to set a dial.
 - A *plain step* is one arrow or dial that follows straight from the marks. A *supposition* points one meter, takes at most six plain steps, and reaches a conflict, which settles that meter the other way. The conflict is a shown loop that can't close, or a meter whose gap or arrow disagrees with its two dials.
-- A hard town can be finished by plain steps and suppositions, never one inside another. Plain steps alone can't finish it, even if every block with no number counts as a shown loop. Every other town needs only plain steps.
-- A hint uses a supposition only when its reasoning has no plain step left, and gives no step that the conflict doesn't need. It's one hint, and pencilling it in draws only its conclusion.
-- Drop brings back exactly the marks from when Suppose was pressed. Keep, Start over and lighting the town also end a trial. Suppose, Keep and Drop are moves, for Undo and for other tabs, and a trial is saved with the marks. Hints treat supposed marks like any others.
+- A hard town can be finished by plain steps and suppositions, never one inside another. Plain steps alone can't finish it, even if every block with no number counts as a shown loop. Its first arrow is always at the known generator, and the random ones can be finished by suppositions of four steps or fewer. Every other town needs only plain steps.
+- A hint uses a supposition only when its reasoning has no plain step left, and gives no step that the conflict doesn't need. It takes the shortest one, unless another corrects a mistake, and goes on from any that the player has made. It's one hint, and pencilling it in draws only its conclusion.
+- Drop brings back exactly the marks from when Suppose was pressed. Keep, Start over and lighting the town also end a trial. Suppose, Keep and Drop are moves, for Undo and for other tabs, and a trial is saved with the marks. Hints treat supposed marks like any others, and a hint that's on show stays through Suppose and Keep.
 - A mark is supposed if it differs from what was there when the trial opened, so one that's changed and changed back isn't. A meter that's pointed by its two dials counts as an arrow.
 - Red means that marks disagree with a clue or with each other. A few lit windows mean that a block agrees with its own clues, though it may still be wrong for the town.
 - The browser keeps the marks of the whole tour and of the last 100 other towns, and which towns were ever lit, even through a crash. An older town that's still open in a tab keeps its marks there, and its next move saves them again.
@@ -43,18 +43,20 @@ The proofs are about calls that return. They don't say that a search ends, or th
 - Its blocks cover it with no overlap, and each block's wires run once round it, clockwise. It has no other wires, and every generator is on one.
 - No meter reads six, and a meter and one dial leave the other dial just the positions that far ahead and behind. The steps round a loop of matched wires always make whole turns.
 - Its lights come on exactly when the known generator is in its place, and every meter and every number is matched.
-- If the solver finishes it, just one setting of all its dials does that, and some block shows a turn other than 0.
+- If the solver finishes it, with suppositions or without, just one setting of all its dials does that, and some block shows a turn other than 0.
 
-**Hints** (rules/hints.stet and deduction.stet)
-- Every hint passes the rule above (`Deduction.follows_from`), using only marks that are on the map and are right, and says something that isn't marked yet. It never argues from a block that shows neither a number nor a dial.
+**Hints** (rules/hints.stet, deduction.stet and supposition.stet)
+- Every hint passes the rule above (`Deduction.follows_from`), using only marks that are on the map and are right, and says something that isn't marked yet. A plain hint never argues from a block that shows neither a number nor a dial.
+- A supposition has at most six steps, none of which is another supposition. A hint uses one only when the solver finds no plain step. That the solver misses none is only tested.
 - That rule never leads from right marks to a wrong one, so a hint is true of the answer whatever mistakes the player has made.
 - A hint never calls a mark wrong while all of them are right.
 
 **The game in a tab** (rules/session.stet and moves.stet)
 - After any moves, Undo, Redo, changes of town and saves by another tab, the known generator is in its place. If a hint is on show, it still follows from the marks on show, is true, and isn't marked yet.
 - Undo straight after a move takes it back, and Redo then makes it again. There's nothing to undo after a change of town, or once another tab's different marks are taken up.
-- A move changes no dial, maybe or arrow but those that it names, except that lighting the town clears its maybes and arrows. Starting over leaves just the known generator.
-- Another tab's save takes away this tab's marks, hint or Undo only if it has different marks for this town.
+- A move changes no dial, maybe or arrow but those that it names, except that lighting the town clears its maybes and arrows. Starting over leaves just the known generator, and Drop is covered below.
+- Another tab's save takes away this tab's marks, hint or Undo only if it has different marks, or a different trial, for this town.
+- After Suppose and any moves and hints that leave the trial open, Drop gives back the marks from before Suppose. Suppose and Keep change no mark. Only Keep, Drop, starting over and lighting the town end a trial, and a lit town has none. Trials across longer runs of Undo, reloads and tabs are only tested.
 - No meter of a lit town is faulted, and no move but starting over changes it. No move, Undo or Redo changes the count of hints.
 
 **Red** (rules/walk.stet and marks.stet)
@@ -62,23 +64,25 @@ The proofs are about calls that return. They don't say that a search ends, or th
 - If a block's dials are all set and miss one of its clues, it or one of its meters is faulted.
 
 **Saving** (rules/notebook.stet, marks.stet and places.stet)
-- Opening a sheet drops the dials, arrows and maybes that aren't on the town's map, puts the known generator in its place, and drops the arrows if the town is lit. It changes nothing else.
+- Opening a sheet drops the dials, arrows and maybes that aren't on the town's map, puts the known generator in its place, and drops the arrows if the town is lit. It does the same to the marks that Drop would bring back, and closes the trial if either set lights the town. It changes nothing else.
 - Saving a sheet changes no other, and keeps them in the order they were played. Off the tour, the oldest makes way for a 101st. No sheet of the tour is dropped, though telling those by their names is only tested. No town that was lit is forgotten.
-- Carry on has just the kept towns off the tour that were never lit and have more than their known generator marked. Each is there once, the most recently played first, and its address names that same town. This holds for sheets that have their known generator, as all that the page saves do.
+- Carry on has just the kept towns off the tour that were never lit and have more than their known generator marked, now or after Drop. Each is there once, the most recently played first, and its address names that same town. This holds for sheets that have their known generator, as all that the page saves do.
 
 ## What's checked as it runs
 
-Each town is checked as it's made: the solver has to finish it without a guess, and at most one meter in twenty may read 0. None is handed out that fails, and the proofs of one answer and of a shown turn rest on that.
+Each town is checked as it's made: the solver has to finish it without a guess, and at most one meter in twenty may read 0. For a hard town the solver may suppose, and plain steps have to fall short, even with every loop shown. None is handed out that fails, and the proofs of one answer and of a shown turn rest on that.
 
 ## What's only tested
 
-- That a link or a saved sheet goes on naming the same town. Every clue is pinned for the whole tour, 23 random towns of each size and 17 daily ones.
-- That the planner's search ends, and gives a town of the right size, with its long blocks and one meter to a street. A separate brute-force search confirms the one answer of each tour town, and of 54 small ones.
+- That a link or a saved sheet goes on naming the same town. Every clue is pinned for the whole tour, Crossed Wires, 23 random towns of each size, hard or not, and 17 daily ones.
+- That the planner's search ends, and gives a town of the right size, with its long blocks and one meter to a street. A separate brute-force search confirms the one answer of each tour town, of Crossed Wires, of 20 Hard Boroughs and of 54 small towns.
+- That the search for suppositions misses none, and finds each in its fewest steps, so that none is needless. It's compared with a slow search, and so is the check that plain steps fall short with every loop shown.
 - That the opening advice leads to a first arrow.
 - That there's always a hint until the town is lit.
-- A hint's words. A separate reader checks their starting corner, positions, steps and totals against the map, and that they make a real conflict, for every hint through 80 towns, most with mistakes marked on them.
+- A hint's words. A separate reader checks their starting corner, positions, steps and totals against the map, and that they make a real conflict, for every hint through 80 towns, most with mistakes marked on them. It also follows each step of the suppositions in 90 hard towns.
 - What a move does to the marks that it names, the loop's running total, and what turns red when a block is only partly set.
 - That the page passes each move, address and other tab's save to the game, and saves the result. Two tabs play at random beside a plain model, which also covers longer runs of Undo and Redo.
+- Which marks are drawn and announced as supposed, and the numbers that a supposition puts on the map.
 - That keys change only the focused dial, while the focus and the selection are moved at random.
 - That Towns draws Carry on, follows another tab's play, saves nothing, and fits a phone with 100 entries.
 - That the first release's notebook is carried over, and that marks don't rely on the storage that a crash can lose.
@@ -88,10 +92,10 @@ Each town is checked as it's made: the solver has to finish it without a guess, 
 
 | In site/src | What it has |
 |-|-|
-| rules/ | Towns, marks, deduction, hints, the planner and a tab's game, with every claim and no views |
-| game.stet, travel.stet, keys.stet, focus.stet | The page's state and saving, addresses, the keyboard and its focus |
+| rules/ | Towns, marks, deduction, suppositions, hints, the planners and a tab's game, with every claim and no views |
+| game.stet, travel.stet, keys.stet, focus.stet, trial_bar.stet | The page's state and saving, addresses, the keyboard and its focus, and a trial's buttons |
 | map/, bench/, guide/ | The town's drawing, the panel beside it, and the hints and rules |
 
-Saved marks and links name a town by its seed, so a change to the planner or the deductions can change people's towns. rules/pinned.tests is there to catch that.
+Saved marks and links name a town by its seed, so a change to a planner or the deductions can change people's towns. rules/pinned.tests is there to catch that.
 
 The page uses Stet's look, icons, dialog, toasts, tooltips, shortcuts and extra/undo. It leaves out extra/zoomable, which would need the drag and the arrow keys that work the dials, so the largest towns are small on a phone. It also leaves out widgets/list_keys, which moves along a list and not over a grid. Carry on's entries are a grid of plain buttons, like the rest of Towns, with no columns for extra/data_table to sort.
