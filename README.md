@@ -47,8 +47,8 @@ The proofs are about calls that return. They don't say that a search ends, or th
 
 **Hints** (rules/hints.stet, deduction.stet and supposition.stet)
 - Every hint passes the rule above (`Deduction.follows_from`), using only marks that are on the map and are right, and says something that isn't marked yet. A plain hint never argues from a block that shows neither a number nor a dial.
-- A supposition has at most six steps, none of which is another supposition. A hint uses one only when the solver finds no plain step. That the solver misses none is only tested.
 - That rule never leads from right marks to a wrong one, so a hint is true of the answer whatever mistakes the player has made.
+- A supposition has at most six steps, none of which is another supposition. A hint uses one only when the solver finds no plain step. That the solver misses none is only tested.
 - A hint never calls a mark wrong while all of them are right.
 
 **The game in a tab** (rules/session.stet and moves.stet)
@@ -77,6 +77,7 @@ Each town is checked as it's made: the solver has to finish it without a guess, 
 - That a link or a saved sheet goes on naming the same town. Every clue is pinned for the whole tour, Crossed Wires, 23 random towns of each size, hard or not, and 17 daily ones.
 - That the planner's search ends, and gives a town of the right size, with its long blocks and one meter to a street. A separate brute-force search confirms the one answer of each tour town, of Crossed Wires, of 20 Hard Boroughs and of 54 small towns.
 - That the search for suppositions misses none, and finds each in its fewest steps, so that none is needless. It's compared with a slow search, and so is the check that plain steps fall short with every loop shown.
+- That a hard town opens within two seconds. This was measured by hand, and no test repeats it. All 300,000 were planned, and in Chromium a typical one opened in 0.3 s and the slowest, Hard Capital no. 84088, in 1.5 s. A slow phone will take longer.
 - That the opening advice leads to a first arrow.
 - That there's always a hint until the town is lit.
 - A hint's words. A separate reader checks their starting corner, positions, steps and totals against the map, and that they make a real conflict, for every hint through 80 towns, most with mistakes marked on them. It also follows each step of the suppositions in 90 hard towns.
