@@ -6,7 +6,7 @@ A logic puzzle in HTML and SVG. Every generator in a dark town stands at one of 
 - **Select a dial** to set it or to mark its maybes. A mouse can also drag its hand.
 - **Press a meter** to point it at the generator that leads.
 - **Suppose** opens a trial, whose marks you then **Keep** or **Drop**.
-- **Hint** gives one deduction, with the reason for it. **Rules** has pictures and the keys.
+- **Hint** gives one deduction, with the reason for it, and **Hint here** gives one about the open block. **Rules** has pictures and the keys.
 
 There's a tour of twelve towns, whose first four teach the game, a town for each day, and random towns in four sizes. Hard towns come in three sizes, after a lesson called Crossed Wires. A town's address can be shared, and **Carry on**, in Towns, leads back to the towns off the tour that are half done.
 
@@ -27,6 +27,10 @@ It's written in Stet, whose pages are experimental, and has only been tried in C
 - A *plain step* is one arrow or dial that follows straight from the marks. A *supposition* points one meter, takes at most six plain steps, and reaches a conflict, which settles that meter the other way. The conflict is a shown loop that can't close, or a meter whose gap or arrow disagrees with its two dials.
 - A hard town can be finished by plain steps and suppositions, never one inside another. Plain steps alone can't finish it, even if every block with no number counts as a shown loop. Its first arrow is always at the known generator, and the random ones can be finished by suppositions of four steps or fewer. Every other town needs only plain steps.
 - A hint uses a supposition only when its reasoning has no plain step left, and gives no step that the conflict doesn't need. It takes the shortest one, unless another corrects a mistake, and goes on from any that the player has made. It's one hint, and pencilling it in draws only its conclusion.
+- Hint here (Shift+H) points a meter of the open block by one plain step, and never one that the map already shows pointing that way. It takes the first such meter clockwise from the block's top left corner, even if a later one would correct a mistake. Its reason is the block's own loop if that will do, and otherwise a dial or the block across the meter. It changes no mark, and the block stays open.
+- Hint here builds on the marks that it can retrace from the known generator, even past dials that the player hasn't counted out. Like Hint, it can't tell any other mark from a guess, so it leaves that out, right or wrong. That includes a supposition's conclusion, while some meter is still left for a plain step to point.
+- When Hint here has nothing to give, it says so until the marks, the selection or the town change. Nothing is counted or saved, and a hint on show stays.
+- Hint and Hint here replace each other's hint. Each counts as a hint unless it gives the one on show, which is the same conclusion from the same loop or dial.
 - Drop brings back exactly the marks from when Suppose was pressed. Keep, Start over and lighting the town also end a trial. Suppose, Keep and Drop are moves, for Undo and for other tabs, and a trial is saved with the marks. Hints treat supposed marks like any others, and a hint that's on show stays through Suppose and Keep.
 - A mark is supposed if it differs from what was there when the trial opened, so one that's changed and changed back isn't. A meter that's pointed by its two dials counts as an arrow.
 - Red means that marks disagree with a clue or with each other. A few lit windows mean that a block agrees with its own clues, though it may still be wrong for the town.
