@@ -1,3 +1,4 @@
+import ../rules/block_hints { block_hint }
 import ../rules/hints { next_hint }
 import ../rules/moves { pencil_in }
 import ../rules/places { Place, Scale }
@@ -180,6 +181,31 @@ test "the words make their case for suppositions of every length, and every kind
   expect lengths == Set.of([1, 2, 3, 4, 5, 6])
   expect seen == Set.of([
     Argument.no_gap, :ahead, :behind, :own_dials, :next_dial, :wrong_gap,
+    :numbered_loop(4), :numbered_loop(6), :blank_loop(4), :blank_loop(6),
+  ])
+}
+
+test "the words of every block's hint make their case, whatever was marked on the town" {
+  set_time_limit(120s)
+  var seen = Set<Argument>()
+  for seed in 0..40 {
+    town = if seed % 5 == 4 {
+      hard_town(seed)
+    } else {
+      Place.random(Scale.all[seed % 5], seed).town()
+    }
+
+    var marks = scribbles(town, seed, mistakes: seed % 4)
+    for index in 0..town.blocks.size {
+      while block_hint(index, town, marks) is some(hint) {
+        for argument in arguments_in(hint, town, marks) { seen.add(argument) }
+        hint.deduction.write_on(edit marks)
+      }
+    }
+  }
+
+  expect seen == Set.of([
+    Argument.own_dials, :next_dial,
     :numbered_loop(4), :numbered_loop(6), :blank_loop(4), :blank_loop(6),
   ])
 }

@@ -30,6 +30,16 @@ pub fn Deduction.wire(self) -> Wire {
   }
 }
 
+// Whether it says which way this wire's meter points.
+pub fn Deduction.points(self, wire: Wire) -> Bool {
+  self is :lead(settled, _, _) and (settled == wire or settled == wire.reversed())
+}
+
+// Whether its reason is the loop round this block.
+pub fn Deduction.argues_from(self, block: Size) -> Bool {
+  self is :lead(_, _, :around(index, _)) and index == block
+}
+
 // The rule for hints: which generator leads is settled only when the opposite choice conflicts with
 // a loop or a dial, either at once or after a few plain steps.
 pub fn Deduction.follows_from(self, town: Town, marks: Marks) -> Bool {
