@@ -44,6 +44,15 @@ pub var selection = first_selection(@town)
 pub var cursor = @town.known  // The dial that was selected last, which the arrow keys move from.
 pub var is_marking_maybes = false
 
+// How often Hint here has had nothing to give, for these marks and this block.
+pub var fruitless_asks = 0
+
+task forget_fruitless_asks {
+  restart on @place, @marks, @selection
+
+  @fruitless_asks = 0
+}
+
 pub fn has_lit(place: Place) -> Bool { @saved.value.lit.has(place.slug()) }
 
 pub fn unfinished_places() -> List<Place> { @saved.value.unfinished() }
@@ -104,6 +113,11 @@ pub fn ask_for_hint() {
   })
 
   if @selection is :dial(junction) and focus.dial_in(@town) is not none { focus.move_to(junction) }
+}
+
+pub fn ask_about_open_block() {
+  :block(index) = @selection else return
+  if @current.ask_about_block(index) { save() } else { @fruitless_asks += 1 }
 }
 
 pub fn follow_hint() {

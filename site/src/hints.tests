@@ -1,9 +1,7 @@
 import test_tabs { BrowserTab, css, open_tab }
-import ./steps { block, dial, has_class, readings, set_dials, touch, wire }
+import ./steps { block, dial, has_class, hint_text, readings, set_dials, touch, wire }
 
 with test_tabs
-
-fn hint_text(tab: BrowserTab) -> Text { tab.texts(css(".hint p")).join("") }
 
 test "a hint shows its conflict, and changes nothing until it's pencilled in" {
   tab = open_tab("/")

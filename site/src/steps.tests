@@ -36,6 +36,8 @@ pub fn readings(tab: BrowserTab) -> Text {
   tab.texts(css(".map .dial")).map(text => if text.is_empty() { "." } else { text }).join(" ")
 }
 
+pub fn hint_text(tab: BrowserTab) -> Text { tab.texts(css(".hint p")).join("") }
+
 pub const first_answer = "B1=1 C1=5 A2=9 B2=4 C2=12"
 
 // Chooses steps in the loop that's open, each given as "A1 to B1: +1".

@@ -1,3 +1,11 @@
+/* The button shares the heading's line, and leaves the goal the full width below it. */
+.title { display: grid; grid-template-columns: 1fr auto; width: 100% }
+.title hgroup { grid-area: 1 / 1 / 3 / 3; display: grid; grid-template-rows: subgrid; align-items: center; gap: 0 }
+.title button { grid-area: 1 / 2; margin-top: -0.25rem; color: var(--hint) }
+
+/* It keeps its line while it's empty, so that the rows don't move as it comes and goes. */
+.no-hint { grid-column: 1 / 3; min-height: 1lh; margin: 0 0 -0.4rem; color: var(--hint) }
+
 .legs { display: grid; gap: 0.25rem; margin: 0; padding: 0; list-style: none; font-variant-numeric: tabular-nums }
 li { display: grid; grid-template-columns: 4.3em 1fr 2.5em; align-items: center; gap: 0.5em; margin: 0; white-space: nowrap }
 

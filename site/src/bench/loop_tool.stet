@@ -1,4 +1,5 @@
 // One block's loop, laid out as a sum whose signs the player chooses.
+import icons { Icon }
 import ../game
 import ../rules/phase { Step, full_turn, numeral }
 import ../rules/town { Block }
@@ -12,7 +13,18 @@ pub view LoopTool(block: Block) {
   live landings = @walk.landings()
   live blank = @landings.filter(landing => not game.marks.dials.has(landing.junction))
 
-  <hgroup><h2>"Block {block.lot.name()}"</h2><p>{goal(block)}</p></hgroup>
+  <div class="title">
+    <hgroup><h2>"Block {block.lot.name()}"</h2><p>{goal(block)}</p></hgroup>
+    <button on.click={game.ask_about_open_block()}>
+      <Icon name={icons.flashlight}/>"Hint here"
+    </button>
+    <p class="no-hint" role="status">
+      // The key draws it afresh, so that a screen reader answers each press.
+      if game.fruitless_asks > 0 {
+        <span key={game.fruitless_asks}>"There's no hint for this block right now."</span>
+      }
+    </p>
+  </div>
   <Spiral walk={@walk} is_closed={@ending == :closed} is_wrong={@ending.is_wrong()}/>
   <div class="details">
     <ol class="legs" aria-label="Clockwise round the block">

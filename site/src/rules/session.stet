@@ -1,6 +1,7 @@
 // One tab's game. The page can change it only through these methods, so the claims on its types
 // hold whatever the player does, and whatever another tab has saved.
 import extra/undo { History }
+import ./block_hints { block_hint }
 import ./fairness { is_fair }
 import ./hints { Hint, next_hint }
 import ./marks { Marks }
@@ -54,7 +55,7 @@ pub fn Session.can_undo(self) -> Bool { @history.can_undo() }
 
 pub fn Session.can_redo(self) -> Bool { @history.can_redo() }
 
-// This and the next three return whether there's anything to save.
+// This and the next four return whether there's anything to save.
 pub fn Session.play(edit self, move: Move) -> Bool {
   claim @board.work() == work_after(move, old @board)
   claim result == (@board.work() != old @board.work())
@@ -102,17 +103,40 @@ pub fn Session.redo(edit self) -> Bool {
 pub fn Session.ask_for_hint(edit self) -> Bool {
   claim identical(@board, old @board)
   claim if next_hint(@board.town.value, @board.marks) is some(next) { result and @hint == next }
+  claim @hints_given == count_after(old self, @hint)
 
-  // Asking again for the hint that's on show doesn't count.
-  claim @hints_given
-    == min(old @hints_given + Int(old @hint is none and @hint is not none), 1 << 56)
+  @show(next_hint(@board.town.value, @board.marks) else return false)
+  true
+}
 
-  found = next_hint(@board.town.value, @board.marks) else return false
+pub fn Session.ask_about_block(edit self, index: Size) -> Bool {
+  claim identical(@board, old @board)
+  claim if block_hint(index, @board.town.value, @board.marks) is some(found) {
+    result and @hint == found
+  } else {
+    not result and identical(self, old self)
+  }
+
+  claim @hints_given == count_after(old self, @hint)
+
+  @show(block_hint(index, @board.town.value, @board.marks) else return false)
+  true
+}
+
+// Asking again for the hint that's on show doesn't count.
+spec fn count_after(before: Session, shown: Hint?) -> Int {
+  min(before.hints_given + Int(shown?.deduction != before.hint?.deduction), 1 << 56)
+}
+
+fn Session.show(edit self, hint: Hint) {
+  proved require hint.is_good_for(@board.town.value, @board.marks)
 
   // A saved count may be as high as a count can go.
-  if @hint is none { @hints_given = Size.of(@hints_given + 1) else @hints_given }
-  @hint = found
-  true
+  if @hint?.deduction != hint.deduction {
+    @hints_given = Size.of(@hints_given + 1) else @hints_given
+  }
+
+  @hint = hint
 }
 
 // Takes up what another tab has saved. If this town's sheet has made way for newer ones, the game

@@ -3,7 +3,18 @@ import random
 import ./samples { dials_of }
 import ./walk { Landing }
 
-type Action = mark | suppose | keep | drop | start_over | light | undo | redo | hint | reload
+type Action =
+  | mark
+  | suppose
+  | keep
+  | drop
+  | start_over
+  | light
+  | undo
+  | redo
+  | hint
+  | hint_here
+  | reload
 
 // The marks on the map, and those from when the open trial began.
 data Model { marks: Marks, opened_with: Marks? }
@@ -59,6 +70,7 @@ test "trials agree with a plain model, through moves, Undo, Redo, hints and relo
       :undo => if session.undo() { now -= 1 }
       :redo => if session.redo() { now += 1 }
       :hint => _ = session.ask_for_hint()
+      :hint_here => _ = session.ask_about_block(rng.below(2))
       :reload => (session, timeline, now) = (reloaded(session), [timeline[now]], 0)
       else => {
         next = play_both(action, timeline[now], edit session, edit rng)
