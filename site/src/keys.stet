@@ -20,6 +20,7 @@ type Action =
   | maybe
   | next_block
   | hint
+  | hint_here
   | suppose
   | keep
   | drop
@@ -34,6 +35,7 @@ const single_commands: List<Command<Action>> = [
   Command { id: :maybe, label: "Mark maybes, or stop", keys: "m" },
   Command { id: :erase, label: "Erase the dial", keys: "backspace" },
   Command { id: :hint, label: "Hint", keys: "h" },
+  Command { id: :hint_here, label: "Hint here, for the open block", keys: "shift+h" },
   Command { id: :suppose, label: "Suppose: open a trial", keys: "s" },
   Command { id: :keep, label: "Keep the trial's marks", keys: "k" },
   Command { id: :drop, label: "Drop the trial's marks", keys: "d" },
@@ -59,6 +61,7 @@ fn all_commands() -> List<Command<Action>> {
 pub fn press(event: KeyEvent) {
   action = @listener.press(event, commands) else return
   if event.repeat and action is not :move(_) | :undo | :redo { return }
+  if action is :hint_here and (game.selection is :dial(_) or game.is_lit) { return }
 
   // A right click or a screen reader gives a dial the focus without selecting it.
   if game.selection is :dial(_) and focus.dial_in(game.town) is some(focused) {
@@ -73,6 +76,7 @@ pub fn press(event: KeyEvent) {
     :maybe => game.toggle_maybes()
     :next_block => open_next_block()
     :hint => game.ask_for_hint()
+    :hint_here => game.ask_about_open_block()
     :suppose => game.play(:suppose)
     :keep => game.play(:keep)
     :drop => game.play(:drop)

@@ -1,5 +1,5 @@
 import test_tabs { BrowserTab, css, open_tab }
-import ./steps { readings }
+import ./steps { first_answer, hint_text, readings, set_dials }
 
 with test_tabs
 
@@ -75,4 +75,38 @@ test "a number sets a dial that got the focus without a click, and not the one t
   if each(true, false) { tab.right_click(target) } else { tab.focus(target) }
   tab.press("7")
   expect readings(tab) == "12 . . . . 7" and tab.texts(css(".bench h2")) == ["Generator C2"]
+}
+
+test "Shift+H gives a hint for the open block, and does nothing while a dial is selected" {
+  tab = open_tab("/")
+  press_all(tab, "right shift+h")
+  expect hint_text(tab) == "" and tab.texts(css(".bench h2")) == ["Generator B1"]
+  expect tab.stored(:unsent, "notebook") is none
+  press_all(tab, "b shift+h")
+  expect hint_text(tab).starts_with("B1 leads A1.") and tab.is_focused("Generator B1, not set")
+  press_all(tab, "b shift+h")
+  expect hint_text(tab).starts_with("B2 leads B1.")
+    and tab.texts(css(".bench h2")) == ["Block B1–C2"]
+}
+
+test "Shift+H doesn't select a dial that got the focus without a click" {
+  tab = open_tab("/")
+  tab.press("right")
+  tab.focus("Generator C2, not set")
+  tab.press("shift+h")
+  expect tab.texts(css(".bench h2")) == ["Generator B1"]
+}
+
+test "Shift+H does nothing in a lit town" {
+  tab = open_tab("/")
+  set_dials(tab, first_answer)
+  press_all(tab, "b shift+h")
+  expect tab.is_visible("All 6 generators are in step, without a hint.") and hint_text(tab) == ""
+}
+
+test "the rules list Shift+H" {
+  tab = open_tab("/")
+  tab.click("Rules")
+  tab.click("Keyboard")
+  expect tab.texts(css("dl > div")).has("Hint here, for the open block Shift H")
 }

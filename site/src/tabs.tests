@@ -11,7 +11,18 @@ with test_tabs
 
 const titles: List<Text> = ["First Light", "Candlewick"]
 
-type Action = turn_dial | suppose | keep | drop | undo | redo | start_over | hint | travel | reload
+type Action =
+  | turn_dial
+  | suppose
+  | keep
+  | drop
+  | undo
+  | redo
+  | start_over
+  | hint
+  | hint_here
+  | travel
+  | reload
 
 data ModelSheet { dials: Dials, opened_with: Dials? = none }
 
@@ -94,6 +105,13 @@ fn act(action: Action, tab: BrowserTab, who: Int, edit model: Model, edit rng: r
     :hint => {
       tab.click("Hint")
       model.tabs[who].has_hint = true
+    }
+    :hint_here => {
+      tab.press("b")
+      tab.press("shift+h")
+      if not tab.is_visible("There's no hint for this block right now.") {
+        model.tabs[who].has_hint = true
+      }
     }
     :travel => {
       tab.click("Towns")
