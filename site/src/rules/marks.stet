@@ -104,6 +104,17 @@ pub spec fn Marks.are_shown_by(self, shown: Marks) -> Bool {
     and (every arrow in @arrows { shown.shown_step(arrow) == arrow.gap })
 }
 
+pub fn Marks.part_shown_by(take self, shown: Marks) -> Marks {
+  claim result.are_shown_by(shown)
+  claim every answer: Dials {
+    if (old self).are_true_of(answer) { result.are_true_of(answer) }
+  }
+
+  @dials.retain((junction, position) => shown.dials.get(junction) == position)
+  @arrows.retain(arrow => shown.shown_step(arrow) == arrow.gap)
+  self
+}
+
 // So a meter is red only if some mark is wrong.
 pub proof fn right_marks_show_right_steps(marks: Marks, wire: Wire, answer: Dials) {
   require marks.are_true_of(answer) and wire.fits(answer)

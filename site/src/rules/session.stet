@@ -182,21 +182,28 @@ fn played_undone_and_redone(take session: Session, move: Move) -> (Board, Board,
 }
 
 // Whatever moves and hints come during a trial, Drop brings back the marks that it opened with.
-pub proof fn drop_brings_back_the_marks(before: Session, moves: [Move?]) {
+pub proof fn drop_brings_back_the_marks(before: Session, actions: [TrialAction]) {
   require before.board.before_trial is none
-  claim if dropped_after(before, moves) is some(marks) { marks == before.board.marks }
+  claim if dropped_after(before, actions) is some(marks) { marks == before.board.marks }
 }
 
-// A none in `moves` asks for a hint. There's no result if the trial ends, or can't be opened.
-fn dropped_after(take session: Session, moves: [Move?]) -> Marks? {
+type TrialAction = move(Move) | hint | hint_here(index: Size)
+
+// There's no result if the trial ends, or can't be opened.
+fn dropped_after(take session: Session, actions: [TrialAction]) -> Marks? {
   require session.board.before_trial is none
   claim if result is some(marks) { marks == old session.board.marks }
 
   if not session.play(:suppose) { return none }
-  for it in moves {
+  for action in actions {
     invariant session.board.before_trial == some(old session.board.marks)
 
-    _ = if it is some(move) { session.play(move) } else { session.ask_for_hint() }
+    _ = match action {
+      :move(move) => session.play(move)
+      :hint => session.ask_for_hint()
+      :hint_here(index) => session.ask_about_block(index)
+    }
+
     if session.board.before_trial is none { return none }
   }
 
