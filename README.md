@@ -49,10 +49,11 @@ The proofs are about calls that return. They don't say that a search ends, or th
 - Its lights come on exactly when the known generator is in its place, and every meter and every number is matched.
 - If the solver finishes it, with suppositions or without, just one setting of all its dials does that, and some block shows a turn other than 0.
 
-**Hints** (rules/hints.stet, deduction.stet and supposition.stet)
+**Hints** (rules/hints.stet, block_hints.stet, deduction.stet and supposition.stet)
 - Every hint passes the rule above (`Deduction.follows_from`), using only marks that are on the map and are right, and says something that isn't marked yet. A plain hint never argues from a block that shows neither a number nor a dial.
 - That rule never leads from right marks to a wrong one, so a hint is true of the answer whatever mistakes the player has made.
 - A supposition has at most six steps, none of which is another supposition. A hint uses one only when the solver finds no plain step. That the solver misses none is only tested.
+- Hint here points a meter of the block that it's asked about, and never counts or supposes. Of the new plain steps that the solver finds from the retraced work, it takes the first in the order of the block's wires, by the block's own loop if that's among them, and has nothing only if none points one of those meters. How much of the work is retraced, and that the wires start at the top left, are only tested.
 - A hint never calls a mark wrong while all of them are right.
 
 **The game in a tab** (rules/session.stet and moves.stet)
@@ -62,6 +63,7 @@ The proofs are about calls that return. They don't say that a search ends, or th
 - Another tab's save takes away this tab's marks, hint or Undo only if it has different marks, or a different trial, for this town.
 - After Suppose and any moves and hints that leave the trial open, Drop gives back the marks from before Suppose. Suppose and Keep change no mark. Only Keep, Drop, starting over and lighting the town end a trial, and a lit town has none. Trials across longer runs of Undo, reloads and tabs are only tested.
 - No meter of a lit town is faulted, and no move but starting over changes it. No move, Undo or Redo changes the count of hints.
+- Asking for either kind of hint changes no mark, and adds one to the count unless it gives the hint on show. What Hint gives doesn't depend on what's on show. If Hint here has nothing to give, the game stays as it was.
 
 **Red** (rules/walk.stet and marks.stet)
 - While all the marks are right, no meter or block is faulted, and a loop counts only to right positions.
@@ -84,7 +86,8 @@ Each town is checked as it's made: the solver has to finish it without a guess, 
 - That a hard town opens within two seconds. This was measured by hand, and no test repeats it. All 300,000 were planned, and in Chromium a typical one opened in 0.3 s and the slowest, Hard Capital no. 84088, in 1.5 s. A slow phone will take longer.
 - That the opening advice leads to a first arrow.
 - That there's always a hint until the town is lit.
-- A hint's words. A separate reader checks their starting corner, positions, steps and totals against the map, and that they make a real conflict, for every hint through 80 towns, most with mistakes marked on them. It also follows each step of the suppositions in 90 hard towns.
+- A hint's words. A separate reader checks their starting corner, positions, steps and totals against the map, and that they make a real conflict, for every hint through 80 towns, most with mistakes marked on them. It also follows each step of the suppositions in 90 hard towns, and reads Hint here's for every block of 40 towns.
+- That Hint here misses no meter, which is compared with a slow search, and builds on all the work that Hint does but not on a guess. Also that the page asks about the open block and leaves it open, and when its message comes and goes.
 - What a move does to the marks that it names, the loop's running total, and what turns red when a block is only partly set.
 - That the page passes each move, address and other tab's save to the game, and saves the result. Two tabs play at random beside a plain model, which also covers longer runs of Undo and Redo.
 - Which marks are drawn and announced as supposed, and the numbers that a supposition puts on the map.
