@@ -4,7 +4,7 @@ import ./hints { Hint }
 import ./marks { Marks }
 import ./solver { are_forced, deductions, write_all }
 import ./supposition { next_deductions }
-import ./town { Dials, Town, Wire }
+import ./town { Dials, Town }
 
 pub fn block_hint(index: Size, town: Town, marks: Marks) -> Hint? {
   claim if result is some(hint) { hint.is_good_for(town, marks) }
