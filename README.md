@@ -41,38 +41,45 @@ It's written in Stet, whose pages are experimental, and has only been tried in C
 
 ## What's proved
 
-The proofs are about calls that return. They don't say that a search ends, or that nothing panics.
+The proofs cover the game's rules. What the page draws and says, how it passes on each press, and what the browser really stores are only tested. Nor do the proofs say that a search ends, or that nothing panics.
 
 **Every town** (rules/fairness.stet and town.stet)
 - Its blocks cover it with no overlap, and each block's wires run once round it, clockwise. It has no other wires, and every generator is on one.
-- No meter reads six, and a meter and one dial leave the other dial just the positions that far ahead and behind. The steps round a loop of matched wires always make whole turns.
+- No meter reads six, so a meter and one dial leave the other dial just the positions that far ahead and behind. The steps round a block whose meters are all matched make whole turns.
 - Its lights come on exactly when the known generator is in its place, and every meter and every number is matched.
-- If the solver finishes it, with suppositions or without, just one setting of all its dials does that, and some block shows a turn other than 0.
+- If the solver finishes it, it has just one answer, and some block shows a turn other than 0. That the solver does finish it is checked as each town is made.
 
 **Hints** (rules/hints.stet, block_hints.stet, deduction.stet and supposition.stet)
-- Every hint passes the rule above (`Deduction.follows_from`), using only marks that are on the map and are right, and says something that isn't marked yet. A plain hint never argues from a block that shows neither a number nor a dial.
-- That rule never leads from right marks to a wrong one, so a hint is true of the answer whatever mistakes the player has made.
-- A supposition has at most six steps, none of which is another supposition. A hint uses one only when the solver finds no plain step. That the solver misses none is only tested.
-- Hint here points a meter of the block that it's asked about, and never counts or supposes. Of the new plain steps that the solver finds from the retraced work, it takes the first in the order of the block's wires, by the block's own loop if that's among them, and has nothing only if none points one of those meters. How much of the work is retraced, and that the wires start at the top left, are only tested.
-- A hint never calls a mark wrong while all of them are right.
+
+Each hint's reason is checked as it's given (`Deduction.follows_from`), and the proofs rest on that check. They're about the hints that are found. That none is missed, and how much of your work a hint builds on, are only tested.
+- A hint is true of the answer, whatever mistakes you've made, and says something that isn't marked yet.
+- It builds only on marks that are on the map and are right. A plain hint never argues from a block that shows neither a number nor a dial.
+- It never calls a mark wrong while all of them are right.
+- A supposition has at most six steps, none of which is another supposition. Hint supposes only when it finds no plain step from the marks that it builds on, which may not be all of yours.
+- Hint here points a meter of the block that it's asked about. It never counts along an arrow, or supposes.
+- Of the meters that Hint here finds a step for, it takes the first clockwise, and prefers the block's own loop as the reason. Matching each step to its meter and its loop, and starting at the top left, are only tested.
 
 **The game in a tab** (rules/session.stet and moves.stet)
 - After any moves, Undo, Redo, changes of town and saves by another tab, the known generator is in its place. If a hint is on show, it still follows from the marks on show, is true, and isn't marked yet.
-- Undo straight after a move takes it back, and Redo then makes it again. There's nothing to undo after a change of town, or once another tab's different marks are taken up.
-- A move changes no dial, maybe or arrow but those that it names, except that lighting the town clears its maybes and arrows. Starting over leaves just the known generator, and Drop is covered below.
+- Undo straight after a move takes it back, and Redo then makes it again. There's nothing to undo after a change of town, or once another tab has changed this town's marks.
+- A move leaves alone every dial, maybe and arrow that it isn't about, except that lighting the town clears its maybes and arrows. Starting over leaves just the known generator.
 - Another tab's save takes away this tab's marks, hint or Undo only if it has different marks, or a different trial, for this town.
-- After Suppose and any moves and hints that leave the trial open, Drop gives back the marks from before Suppose. Suppose and Keep change no mark. Only Keep, Drop, starting over and lighting the town end a trial, and a lit town has none. Trials across longer runs of Undo, reloads and tabs are only tested.
-- No meter of a lit town is faulted, and no move but starting over changes it. No move, Undo or Redo changes the count of hints.
-- Asking for either kind of hint changes no mark, and adds one to the count unless it gives the hint on show. What Hint gives doesn't depend on what's on show. If Hint here has nothing to give, the game stays as it was.
+- Drop gives back the marks from before Suppose, whatever moves and hints came in between. Suppose and Keep change no mark. The only moves that end a trial are Keep, Drop, starting over and lighting the town. Trials across longer runs of Undo, reloads and tabs are only tested.
+- A lit town has no red meter and no open trial. The only move that changes it is starting over, though Undo can take back the move that lit it.
+- Asking for either kind of hint changes no mark, and adds one to the count of hints unless it gives the one on show. No move, Undo or Redo changes that count.
+- What Hint gives doesn't depend on the hint on show. If Hint here has nothing to give, the game stays as it was.
 
 **Red** (rules/walk.stet and marks.stet)
-- While all the marks are right, no meter or block is faulted, and a loop counts only to right positions.
-- If a block's dials are all set and miss one of its clues, it or one of its meters is faulted.
+- While all your dials and arrows are right, no meter or block is red, and an open block's steps lead only to right positions.
+- If a block's dials are all set and miss one of its clues, it or one of its meters is red.
 
 **Saving** (rules/notebook.stet, marks.stet and places.stet)
-- Opening a sheet drops the dials, arrows and maybes that aren't on the town's map, puts the known generator in its place, and drops the arrows if the town is lit. It does the same to the marks that Drop would bring back, and closes the trial if either set lights the town. It changes nothing else.
-- Saving a sheet changes no other, and keeps them in the order they were played. Off the tour, the oldest makes way for a 101st. No sheet of the tour is dropped, though telling those by their names is only tested. No town that was lit is forgotten.
-- Carry on has just the kept towns off the tour that were never lit and have more than their known generator marked, now or after Drop. Each is there once, the most recently played first, and its address names that same town. This holds for sheets that have their known generator, as all that the page saves do.
+
+A *sheet* is what's saved for one town: its marks, its trial and its count of hints.
+- Opening a sheet puts the known generator in its place. It loses only marks that aren't on the town's map, and a lit town's arrows. The same goes for the marks that Drop would bring back, and a trial stays open unless the town is lit or Drop would light it.
+- Saving a sheet changes no other, except that off the tour, the one played longest ago makes way for a 101st. No sheet of the tour is dropped, though telling those by their names is only tested.
+- A town that was saved as lit stays on the list of lit towns, even once its sheet is dropped.
+- Carry on has just the saved towns off the tour that were never lit and have a mark besides the known generator, now or after Drop. Each is there once, the most recently played first, and its address names that same town. This assumes that a sheet has its known generator, as all that the page saves do.
 
 ## What's checked as it runs
 
