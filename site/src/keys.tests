@@ -1,5 +1,5 @@
 import test_tabs { BrowserTab, css, open_tab }
-import ./steps { first_answer, hint_text, readings, set_dials }
+import ./steps { block, dial, first_answer, hint_text, meter_label, readings, set_dials, touch }
 
 with test_tabs
 
@@ -40,6 +40,18 @@ test "Backspace erases nothing while a block is open" {
   tab = open_tab("/")
   press_all(tab, "right 1 b backspace")
   expect tab.texts(css(".bench h2")) == ["Block A1–B2"] and readings(tab) == "12 1 . . . ."
+}
+
+test "Shift and an arrow key point no meter while a block is open" {
+  tab = open_tab("/?town=12")
+  touch(tab, dial("A1"))
+  touch(tab, block("E4–F5"))
+  tab.press("shift+right")
+  expect tab.count(css(".wire.pointed")) == 0 and tab.is_disabled("Undo")
+  tab.press("right")
+  expect tab.texts(css(".bench h2")) == ["Generator B1"]
+  tab.press("shift+left")
+  expect meter_label(tab, "A1–B1").ends_with("A1 leads")
 }
 
 test "a number that's held down sets its dial once" {

@@ -36,6 +36,11 @@ pub fn readings(tab: BrowserTab) -> Text {
   tab.texts(css(".map .dial")).map(text => if text.is_empty() { "." } else { text }).join(" ")
 }
 
+// What a screen reader says of a meter, which includes the generator that leads.
+pub fn meter_label(tab: BrowserTab, name: Str) -> Text {
+  tab.name_of(css("{wire(name)} [role=button]"))
+}
+
 pub fn hint_text(tab: BrowserTab) -> Text { tab.texts(css(".hint p")).join("") }
 
 pub const first_answer = "B1=1 C1=5 A2=9 B2=4 C2=12"
