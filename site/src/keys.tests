@@ -1,4 +1,5 @@
 import test_tabs { BrowserTab, css, open_tab }
+import ./rules/samples { town_named }
 import ./steps { block, dial, first_answer, hint_text, meter_label, readings, set_dials, touch }
 
 with test_tabs
@@ -121,4 +122,37 @@ test "the rules list Shift+H" {
   tab.click("Rules")
   tab.click("Keyboard")
   expect tab.texts(css("dl > div")).has("Hint here, for the open block Shift H")
+}
+
+// The dials and meters of the map, by name, with what a screen reader says of each.
+fn labels(tab: BrowserTab) -> List<(Text, Text)> {
+  town = town_named("1")
+  town.junctions().map(it => (it.name(), tab.name_of(css("{dial(it.name())} [role=button]"))))
+    + town.wires.map(it => (it.name(), meter_label(tab, it.name())))
+}
+
+type Opening = dial | block_by_click | block_by_key | block_by_hint
+
+// The keys come from the page's own list, so one that's added later is tried too.
+test "no key marks anything but the dial that shows as selected, and its meters" {
+  set_time_limit(120s)
+  opening = Opening.all[each(0..4)]
+  tab = open_tab("/")
+  set_dials(tab, "B2=2")
+  for command in commands {
+    if command.id is :undo | :redo | :drop { continue }
+    touch(tab, dial("B2"))
+    match opening {
+      :dial => {}
+      :block_by_click => touch(tab, block("A1–B2"))
+      :block_by_key => tab.press("b")
+      :block_by_hint => tab.press("h")
+    }
+
+    expect tab.count(css(".halo")) == Int(opening == :dial)
+    before = labels(tab)
+    tab.press(command.keys)
+    changed = labels(tab).filter(it => not before.has(it)).map(it => it.0)
+    expect changed.all(name => opening == :dial and name.contains("B2"))
+  }
 }
