@@ -70,7 +70,7 @@ pub fn press(event: KeyEvent) {
 
   match action {
     :move(direction) => move_cursor(direction)
-    :point(direction) => point_meter(direction)
+    :point(direction) => if game.selection is :dial(junction) { point_meter(junction, direction) }
     :set(hour) => if game.selection is :dial(junction) { game.choose(junction, hour % 12) }
     :erase => if game.selection is :dial(junction) { game.play(:erase_dial(junction)) }
     :maybe => game.toggle_maybes()
@@ -85,18 +85,18 @@ pub fn press(event: KeyEvent) {
   }
 }
 
-fn beside_cursor(direction: Direction) -> Junction {
-  game.cursor.moved(direction.columns, direction.rows)
+fn neighbor(junction: Junction, direction: Direction) -> Junction {
+  junction.moved(direction.columns, direction.rows)
 }
 
 fn move_cursor(direction: Direction) {
-  next = beside_cursor(direction)
+  next = neighbor(game.cursor, direction)
   game.select(:dial(if game.town.has(next) { next } else { game.cursor }))
   focus.move_to(game.cursor)
 }
 
-fn point_meter(direction: Direction) {
-  wire = game.town.wires_into(beside_cursor(direction)).first_where(it => it.from == game.cursor)
+fn point_meter(junction: Junction, direction: Direction) {
+  wire = game.town.wires_into(neighbor(junction, direction)).first_where(it => it.from == junction)
     else return
   if meter_click(wire, game.marks) is some(move) { game.play(move) }
 }
