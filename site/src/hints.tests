@@ -1,5 +1,5 @@
 import test_tabs { BrowserTab, css, open_tab }
-import ./steps { block, dial, has_class, hint_text, readings, set_dials, touch, wire }
+import ./steps { block, crossed_stall, dial, has_class, hint_text, readings, set_dials, touch, wire }
 
 with test_tabs
 
@@ -125,7 +125,7 @@ test "a supposition counts as one hint, stays as a trial opens, and fits a phone
   set_time_limit(120s)
   tab = open_tab("/?town=hard-lesson")
   tab.resize(360, 700)
-  set_dials(tab, "A1=12 B1=11 C1=6 B2=6 A3=1 B3=8")
+  set_dials(tab, crossed_stall)
   tab.click("Hint")
   tab.click("Suppose")
   expect tab.count(css(".sequel")) == 1 and not tab.overflows_horizontally(css("html"))

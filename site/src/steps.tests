@@ -49,3 +49,6 @@ pub const first_answer = "B1=1 C1=5 A2=9 B2=4 C2=12"
 pub fn choose_steps(tab: BrowserTab, steps: [Str]) {
   for step in steps { tab.click(step) }
 }
+
+// The dials that take Crossed Wires as far as plain steps go.
+pub const crossed_stall = "A1=12 B1=11 C1=6 B2=6 A3=1 B3=8"
