@@ -1,5 +1,7 @@
 import test_tabs { BrowserTab, css, open_tab }
-import ./steps { block, crossed_stall, dial, has_class, hint_text, readings, set_dials, touch, wire }
+import ./steps {
+  block, crossed_stall, dial, has_class, hint_text, readings, set_dials, touch, wire,
+}
 
 with test_tabs
 

@@ -55,6 +55,22 @@ pub fn Session.can_undo(self) -> Bool { @history.can_undo() }
 
 pub fn Session.can_redo(self) -> Bool { @history.can_redo() }
 
+// Whether a supposition is on show while a trial is open.
+fn Session.is_trying_hint(self) -> Bool {
+  @board.before_trial is not none and @hint?.deduction is some(:lead(_, _, :supposing(_, _)))
+}
+
+// The hint that's left once the board has changed. Only a supposition that was being tried stays,
+// for as long as it has its marks, an unlit town, and either a trial or something new to say.
+spec fn hint_after(before: Session, board: Board) -> Hint? {
+  hint = try before.hint
+  stays = before.is_trying_hint()
+    and hint.basis.are_shown_by(board.marks)
+    and not board.town.is_solved_by(board.marks.dials)
+    and (board.before_trial is not none or not hint.deduction.is_shown_by(board.marks))
+  if stays { hint } else { none }
+}
+
 // This and the next four return whether there's anything to save.
 pub fn Session.play(edit self, move: Move) -> Bool {
   claim @board.work() == work_after(move, old @board)
@@ -64,6 +80,13 @@ pub fn Session.play(edit self, move: Move) -> Bool {
     marks: @board.marks,
     before_trial: @board.before_trial,
   })
+
+  claim @hint == match move {
+    _ if not result => old @hint
+    :start_over => none
+    :suppose | :keep if not old @is_trying_hint() => old @hint
+    else => hint_after(old self, @board)
+  }
 
   // Not even starting over or Drop resets the count of hints.
   claim @hints_given == old @hints_given
@@ -86,6 +109,7 @@ fn work_after(move: Move, board: Board) -> (Marks, Marks?) {
 
 pub fn Session.undo(edit self) -> Bool {
   claim result == old @can_undo() and @hints_given == old @hints_given
+  claim @hint == if result { hint_after(old self, @board) } else { old @hint }
 
   if not @history.undo(edit @board) { return false }
   @hint = none
@@ -94,6 +118,7 @@ pub fn Session.undo(edit self) -> Bool {
 
 pub fn Session.redo(edit self) -> Bool {
   claim result == old @can_redo() and @hints_given == old @hints_given
+  claim @hint == if result { hint_after(old self, @board) } else { old @hint }
 
   if not @history.redo(edit @board) { return false }
   @hint = none
