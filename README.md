@@ -31,13 +31,16 @@ It's written in Stet, whose pages are experimental, and has only been tried in C
 - Hint here builds on the marks that it can retrace from the known generator, even past dials that the player hasn't counted out. Like Hint, it can't tell any other mark from a guess, so it leaves that out, right or wrong. That includes a supposition's conclusion, while some meter is still left for a plain step to point.
 - When Hint here has nothing to give, it says so until the marks, the selection or the town change. Nothing is counted or saved, and a hint on show stays.
 - Hint and Hint here replace each other's hint. Each counts as a hint unless it gives the one on show, which is the same conclusion from the same loop or dial.
-- Drop brings back exactly the marks from when Suppose was pressed. Keep, Start over and lighting the town also end a trial. Suppose, Keep and Drop are moves, for Undo and for other tabs, and a trial is saved with the marks. Hints treat supposed marks like any others, and a hint that's on show stays through Suppose and Keep.
+- Drop brings back exactly the marks from when Suppose was pressed. Keep, Start over and lighting the town also end a trial. Suppose, Keep and Drop are moves, for Undo and for other tabs, and a trial is saved with the marks. Hints treat supposed marks like any others.
+- A hint on show goes with the next move, Undo or Redo, though it stays through Suppose and Keep. The exception is a supposition while a trial is open, which stays with its words and numbers, even if its conclusion is marked. It goes when it's pencilled in or replaced, on Start over, when the town is lit, or when a mark that it builds on is lost or changed. Those are all the marks that Hint retraced to reach it, and not just the ones that it names.
+- Once Keep, Drop, Undo or Redo has ended the trial, that supposition is an ordinary hint: it goes if its conclusion is on the map, and corrects the opposite arrow.
+- In a trial, a supposition says "One of your marks is off" only if it did when it was given or the trial opened, and only while that mark is still off.
 - A mark is supposed if it differs from what was there when the trial opened, so one that's changed and changed back isn't. A meter that's pointed by its two dials counts as an arrow.
 - Red means that marks disagree with a clue or with each other. A few lit windows mean that a block agrees with its own clues, though it may still be wrong for the town.
 - The browser keeps the marks of the whole tour and of the last 100 other towns, and which towns were ever lit, even through a crash. An older town that's still open in a tab keeps its marks there, and its next move saves them again.
 - Carry on lists every kept town off the tour that has a dial, maybe or arrow of the player's, or one that Drop would bring back, and was never lit, the most recently played first. A move, an Undo or a hint counts as play, so a town with only a hint takes one of the 100 places, though it isn't listed. Opening a town or looking at the list changes nothing that's saved.
 - While a dial on the map has the focus, no number key or Backspace changes another dial. While a block is open, they change none, and Shift and an arrow key point no meter. A hint that selects a dial takes the focus there if it was on a dial, and otherwise leaves it alone.
-- A move in another tab clears this tab's Undo for that town. Starting over doesn't reset the count of hints.
+- A move in another tab clears this tab's Undo for that town, and closes its hint, even in a trial. Starting over doesn't reset the count of hints.
 
 ## What's proved
 
@@ -52,7 +55,7 @@ The proofs cover the game's rules. What the page draws and says, how it passes o
 **Hints** (rules/hints.stet, block_hints.stet, deduction.stet and supposition.stet)
 
 Each hint's reason is checked as it's given (`Deduction.follows_from`), and the proofs rest on that check. They're about the hints that are found. That none is missed, and how much of your work a hint builds on, are only tested.
-- A hint is true of the answer, whatever mistakes you've made, and says something that isn't marked yet.
+- A hint is true of the answer, whatever mistakes you've made, and says something that isn't marked when it's given.
 - It builds only on marks that are on the map and are right. A plain hint never argues from a block that shows neither a number nor a dial.
 - It never calls a mark wrong while all of them are right.
 - A supposition has at most six steps, none of which is another supposition. Hint supposes only when it finds no plain step from the marks that it builds on, which may not be all of yours.
@@ -60,7 +63,9 @@ Each hint's reason is checked as it's given (`Deduction.follows_from`), and the 
 - Of the meters that Hint here finds a step for, it takes the first clockwise, and prefers the block's own loop as the reason. Matching each step to its meter and its loop, and starting at the top left, are only tested.
 
 **The game in a tab** (rules/session.stet and moves.stet)
-- After any moves, Undo, Redo, changes of town and saves by another tab, the known generator is in its place. If a hint is on show, it still follows from the marks on show, is true, and isn't marked yet.
+- After any moves, Undo, Redo, changes of town and saves by another tab, the known generator is in its place. If a hint is on show, it still follows from right marks that are on the map, and is true. It isn't marked yet, unless it's a supposition and a trial is open.
+- A move, Undo or Redo keeps or closes the hint just as the rules above say, and pencilling it in always closes it.
+- The hint on show calls a mark off only if that mark disagrees with it, and always does so then, unless it's a supposition in a trial. That trying one doesn't make it say so is only tested.
 - Undo straight after a move takes it back, and Redo then makes it again. There's nothing to undo after a change of town, or once another tab has changed this town's marks.
 - A move leaves alone every dial, maybe and arrow that it isn't about, except that lighting the town clears its maybes and arrows. Starting over leaves just the known generator.
 - Another tab's save takes away this tab's marks, hint or Undo only if it has different marks, or a different trial, for this town.

@@ -4,7 +4,7 @@ import storage
 import ./focus
 import ./rules/grid { Junction }
 import ./rules/marks { Marks }
-import ./rules/moves { Move, pencil_in }
+import ./rules/moves { Move }
 import ./rules/notebook { Notebook }
 import ./rules/phase { Position }
 import ./rules/places { Place }
@@ -32,6 +32,7 @@ pub live place = @current.board.place
 pub live town = @current.board.town.value
 pub live marks = @current.board.marks
 pub live hint = @current.hint
+pub live is_correcting = @current.is_correcting()
 pub live hints_given = @current.hints_given
 pub live is_lit = @town.is_solved_by(@marks.dials)
 pub live is_in_trial = @current.board.before_trial is not none
@@ -121,7 +122,7 @@ pub fn ask_about_open_block() {
 }
 
 pub fn follow_hint() {
-  if @hint is some(hint) { play(pencil_in(hint.deduction)) }
+  if @current.follow_hint() { save() }
 }
 
 fn save() {

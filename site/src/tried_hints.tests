@@ -28,6 +28,8 @@ test "a supposition stays as it's tried, through Undo, Redo and Drop, and counts
     expect meter_label(tab, "C1–C2").contains("{leader} leads") and on_show(tab) == given
   }
 
+  tab.click("Hint")
+  expect on_show(tab) == given
   set_dials(tab, "C2=4")
   expect on_show(tab) == given
   for name in ["C2–C3", "C2–D2"] {
@@ -35,7 +37,7 @@ test "a supposition stays as it's tried, through Undo, Redo and Drop, and counts
     expect on_show(tab) == given
   }
 
-  for button in ["Undo", "Redo", "Hint", "Drop"] {
+  for button in ["Undo", "Redo", "Drop"] {
     tab.click(button)
     expect on_show(tab) == given
   }

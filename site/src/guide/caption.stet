@@ -1,6 +1,6 @@
 // The strip under the map. It has the hint if one is open, and otherwise a little advice.
 import ../game
-import ../rules/hints { Hint, corrects }
+import ../rules/hints { Hint }
 import ../rules/places { Place }
 import ../rules/town { Town }
 import ./explanation { conclusion, reason, sequel }
@@ -32,7 +32,7 @@ fn advice(place: Place, town: Town) -> Text {
 pub view Caption() {
   <div class="caption" tabindex="-1" aria-live="polite">
     if game.hint is some(hint) {
-      <HintCard hint={hint}/>
+      <HintCard hint={hint} is_correction={game.is_correcting}/>
     } else if not game.is_lit {
       <p class="advice">
         {lesson(game.place, game.marks.dials.size > 3) else advice(game.place, game.town)}
@@ -41,12 +41,10 @@ pub view Caption() {
   </div>
 }
 
-view HintCard(hint: Hint) {
-  live is_correction = corrects(hint.deduction, game.marks)
-
+view HintCard(hint: Hint, is_correction: Bool) {
   <div class="hint">
     <p>
-      if @is_correction { <span class="correction">"One of your marks is off. "</span> }
+      if is_correction { <span class="correction">"One of your marks is off. "</span> }
       <strong>{conclusion(hint.deduction)}</strong>
       " {reason(hint, game.town)}"
     </p>
@@ -67,7 +65,7 @@ view HintCard(hint: Hint) {
       </div>
     }
     <button on.click={game.follow_hint()}>
-      if @is_correction { "Correct it" } else { "Pencil it in" }
+      if is_correction { "Correct it" } else { "Pencil it in" }
     </button>
   </div>
 }

@@ -9,15 +9,27 @@ import ./town { Dials, Town }
 // `basis` is the part of the player's work that the deduction may rely on.
 pub data Hint { deduction: Deduction, basis: Marks }
 
-// A good hint follows from what's on the map, and says something that isn't there yet. No mistake
-// of the player's can make it wrong.
+// A sound hint follows from right marks that are on the map. No mistake of the player's can make it
+// wrong.
+pub spec fn Hint.is_sound_for(self, town: Town, marks: Marks) -> Bool {
+  @deduction.follows_from(town, @basis) and @basis.are_shown_by(marks) and every answer: Dials {
+    if town.is_solved_by(answer) { @deduction.is_true_of(answer) and @basis.are_true_of(answer) }
+  }
+}
+
+// A good hint also says something that isn't on the map yet.
 pub spec fn Hint.is_good_for(self, town: Town, marks: Marks) -> Bool {
-  @deduction.follows_from(town, @basis)
-    and @basis.are_shown_by(marks)
-    and not @deduction.is_shown_by(marks)
-    and every answer: Dials {
-      if town.is_solved_by(answer) { @deduction.is_true_of(answer) and @basis.are_true_of(answer) }
-    }
+  @is_sound_for(town, marks) and not @deduction.is_shown_by(marks)
+}
+
+pub fn Hint.is_supposition(self) -> Bool { @deduction is :lead(_, _, :supposing(_, _)) }
+
+// Whether all the marks that it builds on are among these.
+pub fn Hint.has_its_basis_in(self, marks: Marks) -> Bool {
+  claim result == @basis.are_shown_by(marks)
+
+  @basis.dials.all((junction, position) => marks.dials.get(junction) == position)
+    and @basis.arrows.all(arrow => marks.shown_step(arrow) == arrow.gap)
 }
 
 pub fn next_hint(town: Town, marks: Marks) -> Hint? {

@@ -37,13 +37,11 @@ test "a solved town has no hint left" {
   expect next_hint(pair_of_blocks(), Marks { dials: dials_of(pair_answer) }) is none
 }
 
-fn is_supposing(hint: Hint) -> Bool { hint.deduction is :lead(_, _, :supposing(_, _)) }
-
 test "hints light Crossed Wires with one supposition, which comes when plain steps stall" {
   town = crossed_wires()
   var marks = Marks.start(town), stalls = List<Dials>()
   while next_hint(town, marks) is some(hint) {
-    if is_supposing(hint) { stalls.push(marks.dials) }
+    if hint.is_supposition() { stalls.push(marks.dials) }
     hint.deduction.write_on(edit marks)
   }
 
@@ -57,6 +55,6 @@ test "a hint goes on from whichever supposition the player has made" {
   for it in found {
     var marks = solve(town)
     it.write_on(edit marks)
-    expect next_hint(town, marks) is some(hint) and not is_supposing(hint)
+    expect next_hint(town, marks) is some(hint) and not hint.is_supposition()
   }
 }

@@ -32,6 +32,9 @@ pub fn Move.make(self, town: Town, edit marks: Marks, edit before_trial: Marks?)
     identical(marks, old marks)
   }
 
+  // The move that lights the town leaves no arrow to disagree with its dials.
+  claim if town.is_solved_by(marks.dials) { marks.arrows.is_empty() or identical(marks, old marks) }
+
   claim if self is :start_over { marks == Marks.start(town) }
 
   // A trial remembers the marks that it opened with, until one of four things ends it.

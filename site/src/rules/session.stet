@@ -3,9 +3,9 @@
 import extra/undo { History }
 import ./block_hints { block_hint }
 import ./fairness { is_fair }
-import ./hints { Hint, next_hint }
+import ./hints { Hint, corrects, next_hint }
 import ./marks { Marks }
-import ./moves { Move, is_proper_trial }
+import ./moves { Move, is_proper_trial, pencil_in }
 import ./notebook { Notebook, Sheet }
 import ./places { Place }
 import ./town { Town }
@@ -33,8 +33,11 @@ pub type Session {
   pub readonly hint: Hint? = none,
   pub readonly hints_given: Size,
   history: History<Board> = History<Board>.new(),
+  began_as_correction: Bool = false,  // As the hint was given, or as a trial opened under it.
 }
-  claim if @hint is some(hint) { hint.is_good_for(@board.town.value, @board.marks) }
+  claim if @hint is some(hint) { hint.is_sound_for(@board.town.value, @board.marks) }
+  // Only a supposition that's being tried may say what's on the map already.
+  claim if @hint is some(hint) and hint.deduction.is_shown_by(@board.marks) { @is_trying_hint() }
   claim @history.max_steps > 0  // So a move can always be undone.
 
 pub fn Session.open(place: Place, notebook: Notebook) -> Session {
@@ -57,7 +60,22 @@ pub fn Session.can_redo(self) -> Bool { @history.can_redo() }
 
 // Whether a supposition is on show while a trial is open.
 fn Session.is_trying_hint(self) -> Bool {
-  @board.before_trial is not none and @hint?.deduction is some(:lead(_, _, :supposing(_, _)))
+  @board.before_trial is not none and @hint is some(hint) and hint.is_supposition()
+}
+
+// Whether the hint on show says that a mark is off. Trying a supposition means marking its
+// opposite, which is no mistake.
+pub fn Session.is_correcting(self) -> Bool {
+  claim if result {
+    @hint is some(hint) and corrects(hint.deduction, @board.marks)
+  }
+
+  claim if @hint is some(hint) and not @is_trying_hint() {
+    result == corrects(hint.deduction, @board.marks)
+  }
+
+  hint = @hint else return false
+  corrects(hint.deduction, @board.marks) and (@began_as_correction or not @is_trying_hint())
 }
 
 // The hint that's left once the board has changed. Only a supposition that was being tried stays,
@@ -71,7 +89,7 @@ spec fn hint_after(before: Session, board: Board) -> Hint? {
   if stays { hint } else { none }
 }
 
-// This and the next four return whether there's anything to save.
+// This and the next five public methods return whether there's anything to save.
 pub fn Session.play(edit self, move: Move) -> Bool {
   claim @board.work() == work_after(move, old @board)
   claim result == (@board.work() != old @board.work())
@@ -94,11 +112,31 @@ pub fn Session.play(edit self, move: Move) -> Bool {
   (marks, before_trial) = work_after(move, @board)
   if marks == @board.marks and before_trial == @board.before_trial { return false }
   @history.record(@board)
-  @board = Board { ..@board, marks, before_trial }
+  board = Board { ..@board, marks, before_trial }
+  if move is :start_over { @hint = none }
 
   // A player may open a trial in order to try out the hint.
-  if move is not :suppose | :keep { @hint = none }
+  if move is :suppose | :keep and not @is_trying_hint() {
+    @began_as_correction = @is_correcting()
+    @board = board
+  } else {
+    @change_to(board)
+  }
+
   true
+}
+
+fn Session.change_to(edit self, take board: Board) {
+  require board.town == @board.town  // The history has no other town's boards.
+  claim identical(self, Session { ..old self, board, hint: hint_after(old self, board) })
+
+  if @hint is some(hint) {
+    is_spent = board.town.is_solved_by(board.marks.dials)
+      or (board.before_trial is none and hint.deduction.is_shown_by(board.marks))
+    if is_spent or not @is_trying_hint() or not hint.has_its_basis_in(board.marks) { @hint = none }
+  }
+
+  @board = board
 }
 
 fn work_after(move: Move, board: Board) -> (Marks, Marks?) {
@@ -111,8 +149,9 @@ pub fn Session.undo(edit self) -> Bool {
   claim result == old @can_undo() and @hints_given == old @hints_given
   claim @hint == if result { hint_after(old self, @board) } else { old @hint }
 
-  if not @history.undo(edit @board) { return false }
-  @hint = none
+  var board = @board
+  if not @history.undo(edit board) { return false }
+  @change_to(board)
   true
 }
 
@@ -120,9 +159,21 @@ pub fn Session.redo(edit self) -> Bool {
   claim result == old @can_redo() and @hints_given == old @hints_given
   claim @hint == if result { hint_after(old self, @board) } else { old @hint }
 
-  if not @history.redo(edit @board) { return false }
-  @hint = none
+  var board = @board
+  if not @history.redo(edit board) { return false }
+  @change_to(board)
   true
+}
+
+// The hint goes even if there's nothing left to mark, as there may not be in a trial.
+pub fn Session.follow_hint(edit self) -> Bool {
+  claim @hint is none and @hints_given == old @hints_given
+  claim if old @hint is some(hint) {
+    @board.work() == work_after(pencil_in(hint.deduction), old @board)
+  }
+
+  hint = @hint.take() else return false
+  @play(pencil_in(hint.deduction))
 }
 
 pub fn Session.ask_for_hint(edit self) -> Bool {
@@ -159,6 +210,7 @@ fn Session.show(edit self, hint: Hint) {
   // A saved count may be as high as a count can go.
   if @hint?.deduction != hint.deduction {
     @hints_given = Size.of(@hints_given + 1) else @hints_given
+    @began_as_correction = corrects(hint.deduction, @board.marks)
   }
 
   @hint = hint
@@ -212,7 +264,7 @@ pub proof fn drop_brings_back_the_marks(before: Session, actions: [TrialAction])
   claim if dropped_after(before, actions) is some(marks) { marks == before.board.marks }
 }
 
-type TrialAction = move(Move) | hint | hint_here(index: Size)
+type TrialAction = move(Move) | hint | hint_here(index: Size) | follow_hint
 
 // There's no result if the trial ends, or can't be opened.
 fn dropped_after(take session: Session, actions: [TrialAction]) -> Marks? {
@@ -227,6 +279,7 @@ fn dropped_after(take session: Session, actions: [TrialAction]) -> Marks? {
       :move(move) => session.play(move)
       :hint => session.ask_for_hint()
       :hint_here(index) => session.ask_about_block(index)
+      :follow_hint => session.follow_hint()
     }
 
     if session.board.before_trial is none { return none }

@@ -1,6 +1,6 @@
 import json
 import random
-import ./samples { dials_of }
+import ./samples { at, crossed_stall, dials_of, wire_between }
 import ./walk { Landing }
 
 type Action =
@@ -82,4 +82,41 @@ test "trials agree with a plain model, through moves, Undo, Redo, hints and relo
       == timeline[now]
     expect session.can_undo() == (now > 0) and session.can_redo() == (now < timeline.size - 1)
   }
+}
+
+// A move in Crossed Wires, mostly among the marks that its supposition is about.
+fn random_try(town: Town, edit rng: random.Rng) -> Move {
+  junction = at(["C2", "C2", "C3", "D2", "D1", "C1"][rng.below(6)])
+  wire = town.wires_into(at("C2"))[rng.below(4)]
+  match rng.below(12) {
+    0 => :erase_dial(junction)
+    1 | 2 => :set_dial(junction, [4, 8, 6][rng.below(3)])
+    3 => :erase_arrow(wire)
+    4 | 5 => :suppose
+    6 => if rng.below(2) == 0 { :keep } else { :drop }
+    else => :draw_arrow(wire, if rng.below(2) == 0 { wire.gap } else { -wire.gap })
+  }
+}
+
+test "however a supposition is tried, it says no more is off than it did, and is counted once" (
+  seed: Int,
+) {
+  var rng = random.new(seed), session = Session.open(:hard_lesson, Notebook {})
+  (town, stall) = (copy session.board.town.value, dials_of(crossed_stall))
+  _ = session.play(:set_dials(stall.map((junction, position) => Landing { junction, position })))
+  expect session.ask_for_hint() and session.play(:suppose)
+  given = copy session.hint
+  while session.board.before_trial is not none and session.board.marks.dials.get(at("C1")) == 6 {
+    expect session.hint == given and not session.is_correcting() and session.hints_given == 1
+    _ = match rng.below(6) {
+      0 => session.undo()
+      1 => session.redo()
+      else => session.play(random_try(town, edit rng))
+    }
+  }
+
+  step = session.board.marks.shown_step(wire_between(town, "C1", "C2"))
+  stays = session.board.marks.dials.get(at("C1")) == 6 and step != 2
+  expect session.hint == if stays { given } else { none }
+  expect session.is_correcting() == (stays and step == -2)
 }
