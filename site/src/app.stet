@@ -1,6 +1,7 @@
 // Generators Out of Step: a puzzle of phase dials, meters and city blocks.
 import icons { Icon }
 import site
+import widgets/dialog
 import widgets/toasts
 import widgets/tooltips
 
@@ -17,6 +18,9 @@ import ./trial_bar { TrialBar }
 
 // The site works from any folder.
 const config = site.Config { base: "./" }
+
+// No button or key clears a town's marks unless the player has just said yes.
+claim before game.start_over() { dialog.confirm returned true }
 
 view Page() {
   <div class="page dark" on.keydown={keys.press(event)}>

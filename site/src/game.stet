@@ -82,7 +82,13 @@ pub fn select(selection: Selection) {
 
 pub fn toggle_maybes() { @is_marking_maybes = not @is_marking_maybes }
 
+pub fn start_over() {
+  if @current.play(:start_over) { save() }
+}
+
 pub fn play(move: Move) {
+  proved require move is not :start_over  // That has to be asked about first.
+
   if @current.play(move) { save() }
 }
 

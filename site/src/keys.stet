@@ -68,6 +68,10 @@ pub fn press(event: KeyEvent) {
     game.select(:dial(focused))
   }
 
+  perform(action)
+}
+
+fn perform(action: Action) {
   match action {
     :move(direction) => move_cursor(direction)
     :point(direction) => if game.selection is :dial(junction) { point_meter(junction, direction) }

@@ -21,7 +21,7 @@ pub view Toolbar() {
     >
       <Icon name={icons.redo_2}/>
     </button>
-    <button disabled={game.is_untouched} on.click={game.play(:start_over)}>"Start over"</button>
+    <button disabled={game.is_untouched} on.click={game.start_over()}>"Start over"</button>
     <button class="ask" disabled={game.is_lit} on.click={game.ask_for_hint()}>
       <Icon name={icons.flashlight}/>"Hint"
     </button>
