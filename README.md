@@ -40,11 +40,12 @@ It's written in Stet, whose pages are experimental, and has only been tried in C
 - The browser keeps the marks of the whole tour and of the last 100 other towns, and which towns were ever lit, even through a crash. An older town that's still open in a tab keeps its marks there, and its next move saves them again.
 - Carry on lists every kept town off the tour that has a dial, maybe or arrow of the player's, or one that Drop would bring back, and was never lit, the most recently played first. A move, an Undo or a hint counts as play, so a town with only a hint takes one of the 100 places, though it isn't listed. Opening a town or looking at the list changes nothing that's saved.
 - While a dial on the map has the focus, no number key or Backspace changes another dial. While a block is open, they change none, and Shift and an arrow key point no meter. A hint that selects a dial takes the focus there if it was on a dial, and otherwise leaves it alone.
+- Start over asks first, with the focus on Cancel. While it asks, no key makes a move, and the second half of a double press doesn't answer. Undo takes back "Clear them".
 - A move in another tab clears this tab's Undo for that town, and closes its hint, even in a trial. Starting over doesn't reset the count of hints.
 
 ## What's proved
 
-The proofs cover the game's rules. What the page draws and says, how it passes on each press, and what the browser really stores are only tested. Nor do the proofs say that a search ends, or that nothing panics.
+The proofs cover the game's rules, and that no button or key starts over without a yes to a question (app.stet). What the page draws and says, how it passes on each other press, and what the browser really stores are only tested. Nor do the proofs say that a search ends, or that nothing panics.
 
 **Every town** (rules/fairness.stet and town.stet)
 - Its blocks cover it with no overlap, and each block's wires run once round it, clockwise. It has no other wires, and every generator is on one.
@@ -104,6 +105,7 @@ Each town is checked as it's made: the solver has to finish it without a guess, 
 - That the page passes each move, address and other tab's save to the game, and saves the result. Two tabs play at random beside a plain model, which also covers longer runs of Undo and Redo.
 - Which marks are drawn and announced as supposed, and the numbers that a supposition puts on the map.
 - That keys change only the focused dial, while the focus and the selection are moved at random, and that no key marks anything but the selected dial and its meters.
+- Start over's question: its words, its focus, and what keys, Back and a double press do while it's open.
 - That Towns draws Carry on, follows another tab's play, saves nothing, and fits a phone with 100 entries.
 - That the first release's notebook is carried over, and that marks don't rely on the storage that a crash can lose.
 - All that the page draws, and its controls: the map, the spiral, keys, dragging, addresses and fitting a phone.

@@ -33,6 +33,7 @@ view Page() {
       <Caption/>
       <Workbench/>
     </main>
+    <dialog.ConfirmDialog/>
     <toasts.ToastList/>
     <tooltips.Tooltips/>
   </div>

@@ -4,7 +4,7 @@ import test_tabs { BrowserTab, css, open_tab }
 import ./rules/marks { Marks }
 import ./rules/notebook { Notebook, Sheet }
 import ./rules/samples { at, town_named }
-import ./steps { dial, light, readings, set_dials, touch, wire }
+import ./steps { dial, light, readings, set_dials, start_over, touch, wire }
 
 with test_tabs
 
@@ -59,13 +59,13 @@ test "a town is listed while it has a mark, until it's first lit" {
   tab = open_tab("/?town=village-0")
   touch(tab, wire("A1–B1"))
   expect look_up_entries(tab) == ["Amberbridge Village no. 0"]
-  tab.click("Start over")
+  start_over(tab)
   expect look_up_entries(tab) == []
   tab.click("Undo")
   expect look_up_entries(tab) == ["Amberbridge Village no. 0"]
   light(tab, "village-0")
   expect readings(tab) == "1 12 1 5 9 8 2 10 3" and look_up_entries(tab) == []
-  tab.click("Start over")
+  start_over(tab)
   set_dials(tab, "A1=1")
   expect readings(tab).starts_with("1 ") and look_up_entries(tab) == []
 }
@@ -117,7 +117,7 @@ test "when another tab takes away the focused entry, keys still don't reach the 
   tab.press("right")
   tab.click("Towns")
   tab.focus(lampmouth)
-  other.click("Start over")
+  start_over(other)
   expect entries(tab) == []
   tab.press("5")
   tab.press("escape")
@@ -178,7 +178,7 @@ fn act(action: Action, tab: BrowserTab, slug: Str) {
     :hint => tab.press("h")
     :undo => tab.press("ctrl+z")
     :start_over | :light => {
-      if tab.is_enabled("Start over") { tab.click("Start over") }
+      if tab.is_enabled("Start over") { start_over(tab) }
       if action == :light { light(tab, slug) }
     }
     :travel => tab.visit("/?town={slug}")

@@ -1,5 +1,7 @@
 import test_tabs { css, open_blank_tab, open_tab }
-import ./steps { block, dial, first_answer, has_class, readings, set_dials, touch, wire }
+import ./steps {
+  block, dial, first_answer, has_class, readings, set_dials, start_over, touch, wire,
+}
 
 with test_tabs
 
@@ -62,7 +64,7 @@ test "starting over can be undone, and undoing redone" {
   tab = open_tab("/")
   expect tab.is_disabled("Undo") and tab.is_disabled("Start over")
   set_dials(tab, first_answer)
-  tab.click("Start over")
+  start_over(tab)
   expect readings(tab) == "12 . . . . ."
   tab.click("Undo")
   tab.click("Undo")

@@ -1,7 +1,7 @@
 import json
 import test_tabs { BrowserTab, open_tab }
 import ./rules/notebook { Notebook, Sheet }
-import ./steps { first_answer, readings, set_dials, touch, wire }
+import ./steps { first_answer, readings, set_dials, start_over, touch, wire }
 
 with test_tabs
 
@@ -35,7 +35,7 @@ test "what the first release saved is carried along by a move in another town" {
   set_dials(open_tab("/?town=2"), "A1=7")
   tab = open_tab("/?town=1")
   expect readings(tab) == "12 1 . . . ."
-  tab.click("Start over")
+  start_over(tab)
   tab.reload()
   expect readings(tab) == "12 . . . . ."
   tab.click("Towns")

@@ -31,6 +31,11 @@ pub fn light(tab: BrowserTab, slug: Str) {
   }
 }
 
+pub fn start_over(tab: BrowserTab) {
+  tab.click("Start over")
+  tab.click("Clear them")
+}
+
 // Every dial on the map, row by row, with a dot for a blank one.
 pub fn readings(tab: BrowserTab) -> Text {
   tab.texts(css(".map .dial")).map(text => if text.is_empty() { "." } else { text }).join(" ")

@@ -5,7 +5,7 @@ import ./guide/reader { Reader }
 import ./rules/marks { Marks }
 import ./rules/samples { town_named }
 import ./rules/town { Dials, Town }
-import ./steps { dial, readings }
+import ./steps { dial, readings, start_over }
 
 with test_tabs
 
@@ -99,7 +99,7 @@ fn act(action: Action, tab: BrowserTab, who: Int, edit model: Model, edit rng: r
       model.show(who, later)
     }
     :start_over => if sheet != blank(town) {
-      tab.click("Start over")
+      start_over(tab)
       model.move(who, blank(town))
     }
     :hint => {

@@ -1,5 +1,15 @@
 import icons { Icon }
+import widgets/dialog
 import ./game
+
+action ask_to_start_over() {
+  skip if running
+
+  question = "Clear your marks in this town?"
+  if await dialog.confirm(question, accept: "Clear them", decline: "Cancel", is_destructive: true) {
+    game.start_over()
+  }
+}
 
 pub view Toolbar() {
   <div class="toolbar">
@@ -21,7 +31,7 @@ pub view Toolbar() {
     >
       <Icon name={icons.redo_2}/>
     </button>
-    <button disabled={game.is_untouched} on.click={game.start_over()}>"Start over"</button>
+    <button disabled={game.is_untouched} on.click={ask_to_start_over()}>"Start over"</button>
     <button class="ask" disabled={game.is_lit} on.click={game.ask_for_hint()}>
       <Icon name={icons.flashlight}/>"Hint"
     </button>

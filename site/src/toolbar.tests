@@ -1,4 +1,4 @@
-import test_tabs { BrowserTab, css, open_tab }
+import test_tabs { BoundingBox, BrowserTab, open_blank_tab, open_tab, wait }
 import ./steps { readings, set_dials }
 
 with test_tabs
@@ -63,4 +63,33 @@ test "the question doesn't follow the player back to another town" {
   expect tab.is_visible(question)
   tab.back()
   expect not tab.is_visible(question) and readings(tab) == marked
+}
+
+// The page is scrolled so that Clear them opens just where Start over was pressed.
+test "a double press of Start over clears nothing, even where its second half is on Clear them" {
+  tab = open_blank_tab()
+  tab.add_touch_screen()
+  tab.resize(320, 560)
+  tab.visit("/?town=city-5")
+  set_dials(tab, "A1=3 B1=4")
+  marked = readings(tab)
+  tab.click("Start over")
+  accept = tab.bounding_box("Clear them")
+  tab.click("Cancel")
+  tab.scroll_by("Start over", 0.0, tab.bounding_box("Start over").y - accept.y)
+  button = tab.bounding_box("Start over")
+  (x, y) = (button.width - 10.0, button.height / 2.0)
+  expect accept.overlaps(BoundingBox { x: button.x + x, y: button.y + y, width: 1.0, height: 1.0 })
+  if each(true, false) {
+    tab.point_at("Start over", x, y)
+    tab.double_click("Start over")
+  } else {
+    tab.finger_down("Start over", x, y)
+    tab.finger_up()
+    wait(200ms)
+    tab.finger_down("Clear them", button.x + x - accept.x, y)
+    tab.finger_up()
+  }
+
+  expect readings(tab) == marked and tab.is_visible(question)
 }

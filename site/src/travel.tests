@@ -2,7 +2,7 @@ import test_tabs { css, open_blank_tab, open_tab, wait }
 import time
 import ./rules/phase { numeral }
 import ./rules/samples { town_named }
-import ./steps { block, dial, first_answer, light, readings, set_dials, touch, wire }
+import ./steps { block, dial, first_answer, light, readings, set_dials, start_over, touch, wire }
 
 with test_tabs
 
@@ -19,7 +19,7 @@ test "the next town starts clean, and Back returns to the one before" {
 test "the atlas shows which towns have been lit, even after starting over" {
   tab = open_tab("/")
   set_dials(tab, first_answer)
-  tab.click("Start over")
+  start_over(tab)
   tab.click("Towns")
   expect tab.is_visible("1 of 12 towns lit") and tab.texts(css(".tile.lit")) == ["First Light"]
 }

@@ -1,6 +1,6 @@
 import test_tabs { BrowserTab, css, open_tab }
 import ./rules/samples { town_named }
-import ./steps { block, dial, first_answer, readings, set_dials, touch, wire }
+import ./steps { block, dial, first_answer, readings, set_dials, start_over, touch, wire }
 
 with test_tabs
 
@@ -72,7 +72,7 @@ test "lighting the town ends a trial, and Undo reopens it" {
 test "Start over ends a trial, even one that has no marks" {
   tab = open_tab("/")
   tab.click("Suppose")
-  tab.click("Start over")
+  start_over(tab)
   expect offered(tab) == "Suppose" and tab.is_disabled("Start over")
   tab.click("Undo")
   expect offered(tab) == "Keep Drop"
