@@ -1,5 +1,5 @@
 // What a player does and reads, for the page tests to share.
-import test_tabs { BrowserTab, css }
+import test_tabs { BrowserTab, css, open_blank_tab }
 import ./rules/phase { numeral }
 import ./rules/samples { town_named }
 import ./rules/supposition { solve_by_supposing }
@@ -7,6 +7,14 @@ import ./rules/supposition { solve_by_supposing }
 pub fn dial(name: Str) -> Text { ".dial[data-name={name}]" }
 pub fn wire(name: Str) -> Text { ".wire[data-name='{name}']" }
 pub fn block(name: Str) -> Text { ".block[data-name='{name}']" }
+
+pub fn open_in_window(slug: Str, width: Int, height: Int, has_touch: Bool = false) -> BrowserTab {
+  tab = open_blank_tab()
+  if has_touch { tab.add_touch_screen() }
+  tab.resize(width, height)
+  tab.visit("/?town={slug}")
+  tab
+}
 
 // Clicks a dial, a meter or a block on the map.
 pub fn touch(tab: BrowserTab, part: Str) { tab.click(css("{part} [role=button]")) }

@@ -1,5 +1,5 @@
-import test_tabs { BoundingBox, BrowserTab, open_blank_tab, open_tab, wait }
-import ./steps { readings, set_dials }
+import test_tabs { BoundingBox, BrowserTab, open_tab, wait }
+import ./steps { open_in_window, readings, set_dials }
 
 with test_tabs
 
@@ -67,10 +67,7 @@ test "the question doesn't follow the player back to another town" {
 
 // The page is scrolled so that Clear them opens just where Start over was pressed.
 test "a double press of Start over clears nothing, even where its second half is on Clear them" {
-  tab = open_blank_tab()
-  tab.add_touch_screen()
-  tab.resize(320, 560)
-  tab.visit("/?town=city-5")
+  tab = open_in_window("city-5", 320, 560, has_touch: true)
   set_dials(tab, "A1=3 B1=4")
   marked = readings(tab)
   tab.click("Start over")
