@@ -1,6 +1,9 @@
 // The map stays where it is while a meter is pressed, since a meter may need two presses.
-import test_tabs { BrowserTab, css, wait }
-import ./steps { hint_text, meter_label, open_in_window, wire }
+import random
+import test_tabs { BoundingBox, BrowserTab, css, wait }
+import ./steps {
+  block, crossed_stall, dial, hint_text, meter_label, open_in_window, set_dials, touch, wire,
+}
 
 with test_tabs
 
@@ -47,4 +50,48 @@ test "on a phone held sideways, the tap that closes a plain hint leaves the map 
   before = tab.bounding_box(map)
   tab.tap(target)
   expect hint_text(tab) == "" and tab.bounding_box(map) == before
+}
+
+type Action = hint | hint_here | suppose | drop | undo | open_block | open_dial
+
+fn act(action: Action, tab: BrowserTab, edit rng: random.Rng) {
+  match action {
+    :hint => tab.press("h")
+    :hint_here => {
+      touch(tab, block("C1–D2"))
+      tab.press("shift+h")
+    }
+    :suppose => tab.press("s")
+    :drop => tab.press("d")
+    :undo => tab.press("ctrl+z")
+    :open_block => touch(tab, block(["B1–C2", "C1–D2", "B2–C3"][rng.below(3)]))
+    :open_dial => touch(tab, dial("C2"))
+  }
+}
+
+// The page has to keep its height too. In some window or other, a change would scroll the page or
+// bring a scroll bar, and either of those moves the map.
+fn layout(tab: BrowserTab) -> List<BoundingBox> { tab.bounding_boxes(css(".page, .map")) }
+
+test "whatever is on show, and in whatever window, pressing a meter moves nothing" {
+  set_time_limit(3m)
+  (width, height) = each((1366, 650), (1024, 690), (844, 390), (700, 800), (440, 700), (280, 650))
+  var rng = random.new(width)
+  tab = open_in_window("hard-lesson", width, height)
+  set_dials(tab, crossed_stall)
+  actions: List<Action> = [:hint, :hint, :suppose] + Action.all
+  for _ in 0..20 {
+    for _ in 0..3 { act(actions[rng.below(actions.size)], tab, edit rng) }
+    name = ["C1–C2", "C1–C2", "B2–C2", "C2–D2"][rng.below(4)]
+    tab.scroll_by(map, 0.0, 2000.0)
+    tab.hover(css("{wire(name)} [role=button]"))
+    before = layout(tab)
+
+    // Three presses take a meter all the way round.
+    for _ in 0..3 + rng.below(2) {
+      label = meter_label(tab, name)
+      click_again(tab)
+      expect layout(tab) == before and meter_label(tab, name) != label
+    }
+  }
 }
