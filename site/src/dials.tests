@@ -1,6 +1,8 @@
 import test_tabs { css, open_blank_tab, open_tab }
+import ./rules/samples { town_named }
 import ./steps {
-  block, dial, first_answer, has_class, readings, set_dials, start_over, touch, wire,
+  block, dial, first_answer, has_class, open_in_window, readings, set_dials, start_over, touch,
+  wire,
 }
 
 with test_tabs
@@ -81,4 +83,20 @@ test "numerals and maybes sit where a clock has them, and answer to a finger" {
   expect tab.attribute(css("{dial("B1")} .maybe"), "cx") == "18"
   (twelve, three) = (tab.bounding_box("Position 12"), tab.bounding_box("Position 3"))
   expect three.x > twelve.x and three.y > twelve.y
+}
+
+// In these windows, the middles of the top row fall on a seam that Chromium leaves in a shape whose
+// rounded corners meet.
+test "a click on the very middle of a dial or a meter reaches it" {
+  tab = open_in_window("hard-lesson", 1024, each(690, 700))
+  town = town_named("hard-lesson")
+  for name in town.wires.map(it => it.name()) {
+    touch(tab, wire(name))
+    expect has_class(tab, wire(name), "pointed")
+  }
+
+  for name in town.junctions().map(it => it.name()) {
+    touch(tab, dial(name))
+    expect tab.texts(css(".bench h2")) == ["Generator {name}"]
+  }
 }
