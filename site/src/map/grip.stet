@@ -60,7 +60,7 @@ pub view Grip(junction: Junction, edit aim: Position?) {
     y="-27"
     width="54"
     height="54"
-    rx="27"
+    rx="26.5"
     id={dial_id(junction)}
     is_tab_stop={junction == game.cursor}
     on.activate={game.select(:dial(junction))}

@@ -37,7 +37,7 @@ pub view Meter(wire: Wire) {
       y="-21"
       width="42"
       height="42"
-      rx="21"
+      rx="20.5"
       is_tab_stop={false}
       on.activate={if meter_click(wire, game.marks) is some(move) { game.play(move) }}
     />

@@ -1,4 +1,5 @@
-// An invisible button that lies over a part of the map.
+// An invisible button that lies over a part of the map. Its `rx` has to be under half its height,
+// or Chromium lets a click through along the line where the corners meet.
 
 pub view Target(label: Str, is_tab_stop: Bool, on.activate, ...rect) {
   <rect
