@@ -40,6 +40,7 @@ It's written in Stet, whose pages are experimental, and has only been tried in C
 - The browser keeps the marks of the whole tour and of the last 100 other towns, and which towns were ever lit, even through a crash. An older town that's still open in a tab keeps its marks there, and its next move saves them again.
 - Carry on lists every kept town off the tour that has a dial, maybe or arrow of the player's, or one that Drop would bring back, and was never lit, the most recently played first. A move, an Undo or a hint counts as play, so a town with only a hint takes one of the 100 places, though it isn't listed. Opening a town or looking at the list changes nothing that's saved.
 - While a dial on the map has the focus, no number key or Backspace changes another dial. While a block is open, they change none, and Shift and an arrow key point no meter. A hint that selects a dial takes the focus there if it was on a dial, and otherwise leaves it alone.
+- Pressing a meter never moves or resizes the map. If the press closes a hint, the strip under the map keeps that hint's room until the next hint or town, or until the lights come on.
 - Start over asks first, with the focus on Cancel. While it asks, no key makes a move, and the second half of a double press doesn't answer. Undo takes back "Clear them".
 - A move in another tab clears this tab's Undo for that town, and closes its hint, even in a trial. Starting over doesn't reset the count of hints.
 
@@ -105,6 +106,7 @@ Each town is checked as it's made: the solver has to finish it without a guess, 
 - That the page passes each move, address and other tab's save to the game, and saves the result. Two tabs play at random beside a plain model, which also covers longer runs of Undo and Redo.
 - Which marks are drawn and announced as supposed, and the numbers that a supposition puts on the map.
 - That keys change only the focused dial, while the focus and the selection are moved at random, and that no key marks anything but the selected dial and its meters.
+- That the map and the page keep their place and size as meters are pressed, in six windows, with hints, trials and tools drawn at random.
 - Start over's question: its words, its focus, and what keys, Back and a double press do while it's open.
 - That Towns draws Carry on, follows another tab's play, saves nothing, and fits a phone with 100 entries.
 - That the first release's notebook is carried over, and that marks don't rely on the storage that a crash can lose.

@@ -3,17 +3,21 @@ import router
 import storage
 import ./focus
 import ./rules/grid { Junction }
+import ./rules/hints { Hint }
 import ./rules/marks { Marks }
-import ./rules/moves { Move }
+import ./rules/moves { Move, meter_click }
 import ./rules/notebook { Notebook }
 import ./rules/phase { Position }
 import ./rules/places { Place }
 import ./rules/session { Session }
 import ./rules/supposed { Supposed }
-import ./rules/town { Town }
+import ./rules/town { Town, Wire }
 
 // What's open on the workbench.
 pub type Selection = dial(Junction) | block(index: Size)
+
+// A hint as it's worded, which is longer if it says that a mark is off.
+pub data Card { hint: Hint, is_correction: Bool }
 
 // Only `:unsent` outlasts a crash of the browser. Until something is saved there, the notebook is
 // the one that the first release kept in `:local`.
@@ -32,7 +36,7 @@ pub live place = @current.board.place
 pub live town = @current.board.town.value
 pub live marks = @current.board.marks
 pub live hint = @current.hint
-pub live is_correcting = @current.is_correcting()
+pub live card = @hint.map(hint => Card { hint, is_correction: @current.is_correcting() })
 pub live hints_given = @current.hints_given
 pub live is_lit = @town.is_solved_by(@marks.dials)
 pub live is_in_trial = @current.board.before_trial is not none
@@ -44,6 +48,15 @@ pub live can_redo = @current.can_redo()
 pub var selection = first_selection(@town)
 pub var cursor = @town.known  // The dial that was selected last, which the arrow keys move from.
 pub var is_marking_maybes = false
+
+// The longest card that pressing a meter could bring or take away. The page keeps room for it, or
+// the map would move between a meter's two presses.
+pub live card_to_fit = match @card {
+  some(shown) => Card { ..shown, is_correction: shown.is_correction or @current.began_as_correction }
+  none => @closed_by_meter
+}
+
+var closed_by_meter: Card? = none
 
 // How often Hint here has had nothing to give, for these marks and this block.
 pub var fruitless_asks = 0
@@ -69,6 +82,7 @@ pub fn open(place: Place) {
   @selection = first_selection(@town)
   @cursor = @town.known
   @is_marking_maybes = false
+  @closed_by_meter = none
 }
 
 fn first_selection(town: Town) -> Selection {
@@ -90,6 +104,12 @@ pub fn play(move: Move) {
   proved require move is not :start_over  // That has to be asked about first.
 
   if @current.play(move) { save() }
+}
+
+pub fn press_meter(wire: Wire) {
+  before = @card_to_fit
+  play(meter_click(wire, @marks) else return)
+  if @hint is none { @closed_by_meter = before }
 }
 
 // Choosing the position that a dial is already at takes it back.
@@ -114,6 +134,7 @@ pub fn redo_move() {
 pub fn ask_for_hint() {
   if @current.ask_for_hint() { save() }
   found = @hint else return
+  @closed_by_meter = none
   select(match found.deduction {
     :lead(_, _, :around(index, _)) | :lead(_, _, :supposing(_, :block(index))) => :block(index)
     else => :dial(found.deduction.wire().to)
@@ -124,7 +145,12 @@ pub fn ask_for_hint() {
 
 pub fn ask_about_open_block() {
   :block(index) = @selection else return
-  if @current.ask_about_block(index) { save() } else { @fruitless_asks += 1 }
+  if @current.ask_about_block(index) {
+    save()
+    @closed_by_meter = none
+  } else {
+    @fruitless_asks += 1
+  }
 }
 
 pub fn follow_hint() {

@@ -3,7 +3,6 @@ import widgets/shortcuts { Command, Listener }
 import ./focus
 import ./game
 import ./rules/grid { Junction }
-import ./rules/moves { meter_click }
 
 table Direction | columns: Int | rows: Int {
   left          | -1           | 0
@@ -102,7 +101,7 @@ fn move_cursor(direction: Direction) {
 fn point_meter(junction: Junction, direction: Direction) {
   wire = game.town.wires_into(neighbor(junction, direction)).first_where(it => it.from == junction)
     else return
-  if meter_click(wire, game.marks) is some(move) { game.play(move) }
+  game.press_meter(wire)
 }
 
 fn open_next_block() {

@@ -52,6 +52,36 @@ test "on a phone held sideways, the tap that closes a plain hint leaves the map 
   expect hint_text(tab) == "" and tab.bounding_box(map) == before
 }
 
+test "the map gets its room back once a hint is pencilled in, or in the next town" {
+  tab = open_in_window("hard-lesson", 1366, 650)
+  (full, other) = (tab.bounding_box(map), open_in_window("1", 1366, 650).bounding_box(map))
+  set_dials(tab, crossed_stall)
+  tab.click("Hint")
+  touch(tab, wire("C2–D2"))
+  expect tab.bounding_box(map).height < full.height
+  if each(true, false) {
+    for button in ["Undo", "Hint", "Pencil it in"] { tab.click(button) }
+    expect tab.bounding_box(map) == full
+  } else {
+    for button in ["Towns", "First Light"] { tab.click(button) }
+    expect tab.bounding_box(map) == other
+  }
+}
+
+test "nothing moves as a tried supposition starts and stops calling a mark off" {
+  tab = open_in_window("hard-lesson", each(844, 360), 600)
+  set_dials(tab, crossed_stall)
+  for _ in 0..2 { touch(tab, wire("C1–C2")) }
+  for button in ["Hint", "Suppose", "C2 to C1: +2"] { tab.click(button) }
+  tab.hover(css("{wire("C1–C2")} [role=button]"))
+  before = layout(tab)
+  for is_off in [false, true, false] {
+    click_again(tab)
+    expect hint_text(tab).starts_with("One of your marks is off.") == is_off
+    expect layout(tab) == before
+  }
+}
+
 type Action = hint | hint_here | suppose | drop | undo | open_block | open_dial
 
 fn act(action: Action, tab: BrowserTab, edit rng: random.Rng) {

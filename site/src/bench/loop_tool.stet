@@ -7,13 +7,15 @@ import ../rules/walk { Landing, Leg, Outcome, Walk, outcome }
 import ../wording { signed, wanted_total }
 import ./spiral { Spiral }
 
+const no_hint = "There's no hint for this block right now."
+
 pub view LoopTool(block: Block) {
   live walk = Walk.around(block, game.town, game.marks)
   live ending = outcome(block, game.town, game.marks)
   live landings = @walk.landings()
   live blank = @landings.filter(landing => not game.marks.dials.has(landing.junction))
 
-  <div class="title">
+  <div class="title" data-room-for={no_hint}>
     <hgroup><h2>"Block {block.lot.name()}"</h2><p>{goal(block)}</p></hgroup>
     <button on.click={game.ask_about_open_block()}>
       <Icon name={icons.flashlight}/>"Hint here"
@@ -21,7 +23,7 @@ pub view LoopTool(block: Block) {
     <p class="no-hint" role="status">
       // The key draws it afresh, so that a screen reader answers each press.
       if game.fruitless_asks > 0 {
-        <span key={game.fruitless_asks}>"There's no hint for this block right now."</span>
+        <span key={game.fruitless_asks}>{no_hint}</span>
       }
     </p>
   </div>

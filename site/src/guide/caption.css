@@ -1,9 +1,11 @@
-/* The strip keeps its height, so that the map doesn't jump when a hint opens. */
+/* The strip has room for a short hint, so that the map doesn't jump when one opens. */
 .caption { grid-area: caption; display: grid; align-items: center; min-height: 4.75rem; outline: none }
+.advice, .slip { grid-area: 1 / 1 }
+.unseen { visibility: hidden }
 p { margin: 0; font-size: 1rem; line-height: 1.45 }
 .advice { max-width: 48rem; margin: auto; color: #c5d0ec; text-align: center; text-wrap: balance }
 
-.hint {
+.slip {
   display: grid;
   grid-template-columns: 1fr auto;
   align-items: center;
@@ -14,21 +16,21 @@ p { margin: 0; font-size: 1rem; line-height: 1.45 }
   background: #10302f;
 }
 
-.hint strong { color: var(--hint) }
-.hint button { grid-area: 1 / 2; background: var(--hint); color: var(--night) }
+.slip strong { color: var(--hint) }
+.slip button { grid-area: 1 / 2; background: var(--hint); color: var(--night) }
 .correction { color: #ffb3b3 }
 
 /* A long supposition scrolls, so that there's room to follow it on the map. */
-.sequel { grid-column: 1 / -1; max-height: 26vh; overflow-y: auto; font-size: 0.875rem }
-.sequel ol { margin: 0; padding-inline-start: 1.5rem }
-.sequel li, .sequel p { margin: 0 0 0.15rem; font-size: inherit; line-height: 1.35 }
-.sequel li::marker { color: var(--hint); font-weight: 700 }
+.slip div { grid-column: 1 / -1; max-height: 26vh; overflow-y: auto; font-size: 0.875rem }
+.slip div ol { margin: 0; padding-inline-start: 1.5rem }
+.slip div li, .slip div p { margin: 0 0 0.15rem; font-size: inherit; line-height: 1.35 }
+.slip div li::marker { color: var(--hint); font-weight: 700 }
 .conflict { color: #ffb3b3 }
 
 @media (max-width: 52rem) {
   .caption { min-height: 0 }
   p { font-size: 0.875rem }
   .advice { text-align: start; text-wrap: wrap }
-  .sequel { max-height: none }
-  .hint { gap: 0.5rem; padding: 0.5rem 0.7rem }
+  .slip div { max-height: none }
+  .slip { gap: 0.5rem; padding: 0.5rem 0.7rem }
 }

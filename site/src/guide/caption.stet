@@ -1,6 +1,5 @@
 // The strip under the map. It has the hint if one is open, and otherwise a little advice.
-import ../game
-import ../rules/hints { Hint }
+import ../game { Card }
 import ../rules/places { Place }
 import ../rules/town { Town }
 import ./explanation { conclusion, reason, sequel }
@@ -29,20 +28,25 @@ fn advice(place: Place, town: Town) -> Text {
   "{opening} If a loop closes in more than one way, mark only what's certain, and try another, even a numbered one that's far off. There's one answer, and it needs no guess."
 }
 
+// All that a meter's press could put here is laid out in one place, and only one of them is seen.
 pub view Caption() {
   <div class="caption" tabindex="-1" aria-live="polite">
-    if game.hint is some(hint) {
-      <HintCard hint={hint} is_correction={game.is_correcting}/>
-    } else if not game.is_lit {
-      <p class="advice">
+    if game.card is some(card) { <HintCard card={card} is_shown={true}/> }
+    if not game.is_lit {
+      <p class="advice" class.unseen={game.card is not none}>
         {lesson(game.place, game.marks.dials.size > 3) else advice(game.place, game.town)}
       </p>
+      if game.card_to_fit is some(card) and game.card != card {
+        <HintCard card={card} is_shown={false}/>
+      }
     }
   </div>
 }
 
-view HintCard(hint: Hint, is_correction: Bool) {
-  <div class="hint">
+view HintCard(card: Card, is_shown: Bool) {
+  Card { hint, is_correction } = card
+
+  <div class="slip" class.hint={is_shown} class.unseen={not is_shown}>
     <p>
       if is_correction { <span class="correction">"One of your marks is off. "</span> }
       <strong>{conclusion(hint.deduction)}</strong>
@@ -51,7 +55,7 @@ view HintCard(hint: Hint, is_correction: Bool) {
     if sequel(hint, game.town) is some(told) {
       // Here the arrow keys scroll, and don't move between dials.
       <div
-        class="sequel"
+        class.sequel={is_shown}
         role="group"
         aria-label="What would follow"
         tabindex="0"

@@ -2,7 +2,6 @@
 // known.
 import ../rules/town { Wire }
 import ../game
-import ../rules/moves { meter_click }
 import ./geometry { at_middle, heading }
 import ./target { Target }
 
@@ -39,7 +38,7 @@ pub view Meter(wire: Wire) {
       height="42"
       rx="20.5"
       is_tab_stop={false}
-      on.activate={if meter_click(wire, game.marks) is some(move) { game.play(move) }}
+      on.activate={game.press_meter(wire)}
     />
   </g>
 }

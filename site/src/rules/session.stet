@@ -32,8 +32,9 @@ pub type Session {
   pub readonly board: Board,
   pub readonly hint: Hint? = none,
   pub readonly hints_given: Size,
+  // Whether the hint corrected a mark when it was given, or when a trial last opened under it.
+  pub readonly began_as_correction: Bool = false,
   history: History<Board> = History<Board>.new(),
-  began_as_correction: Bool = false,  // As the hint was given, or as a trial opened under it.
 }
   claim if @hint is some(hint) { hint.is_sound_for(@board.town.value, @board.marks) }
   // Only a supposition that's being tried may say what's on the map already.
