@@ -1,6 +1,6 @@
 // A hint is brought into the window when it's asked for.
 import test_tabs { BrowserTab, css }
-import ./steps { block, hint_text, open_in_window, touch }
+import ./steps { block, crossed_stall, dial, hint_text, open_in_window, set_dials, touch, wire }
 
 with test_tabs
 
@@ -31,4 +31,59 @@ test "on a short phone Hint here scrolls back to its hint, and on a taller one i
   expect hint_text(tab).starts_with("E1 leads E2.") and is_in_window(tab, hint, height)
   expect tab.texts(css(".bench h2")) == ["Block C1–E2"] and tab.is_focused("Hint here")
   expect (scrolled_by(tab) == foot) == (height == 640)
+}
+
+type Way = hint_button | hint_key | hint_key_on_a_dial | hint_here_button | hint_here_key
+
+// Returns how far the page was scrolled just before the press.
+fn ask(way: Way, tab: BrowserTab, scroll: F64) -> F64 {
+  touch(tab, if way == :hint_key_on_a_dial { dial("D3") } else { block("B1–C2") })
+  if way == :hint_key { tab.focus("Hint here") }
+  tab.scroll_by(css(".map"), 0.0, scroll)
+  if way == :hint_button { tab.hover("Hint") }
+  if way == :hint_here_button { tab.hover("Hint here") }
+  before = scrolled_by(tab)
+  match way {
+    :hint_button => tab.click("Hint")
+    :hint_key | :hint_key_on_a_dial => tab.press("h")
+    :hint_here_button => tab.click("Hint here")
+    :hint_here_key => tab.press("shift+h")
+  }
+
+  before
+}
+
+// The first gives a hint that opens a block, the second one that selects a dial, and the last a
+// supposition, which is taller than the smallest window.
+type Stage = blank | one_arrow | stall
+
+test "however it's asked for, all of a hint is in the window, or its start, with no needless scroll" {
+  set_time_limit(3m)
+  (width, height) = each((1024, 690), (844, 390), (360, 560), (320, 180))
+  stage = Stage.all[each(0..3)]
+  tab = open_in_window("hard-lesson", width, height)
+  if stage == :one_arrow { touch(tab, wire("A1–A2")) }
+  if stage == :stall { set_dials(tab, crossed_stall) }
+  for way in Way.all {
+    if stage == :stall and way is :hint_here_button | :hint_here_key { continue }
+    for scroll in [-2000.0, 300.0, 2000.0] {
+      before = ask(way, tab, scroll)
+      box = tab.bounding_box(hint)
+      expect is_in_window(
+        tab,
+        if box.height <= F64(height) { hint } else { css(".hint > p") },
+        height,
+      )
+
+      // None of its words are cut off inside it.
+      expect tab.bounding_boxes(css(".hint p")).all(it => it.y + it.height < box.y + box.height)
+      unscrolled = box.y + scrolled_by(tab) - before
+      if 0.0 <= unscrolled <= F64(height) - box.height { expect scrolled_by(tab) == before }
+
+      // This closes the hint. Without it, the next press is for one that's on show already.
+      if scroll > 0.0 {
+        for key in ["s", "ctrl+z", "ctrl+shift+z", "ctrl+z"] { tab.press(key) }
+      }
+    }
+  }
 }
