@@ -41,6 +41,7 @@ It's written in Stet, whose pages are experimental, and has only been tried in C
 - Carry on lists every kept town off the tour that has a dial, maybe or arrow of the player's, or one that Drop would bring back, and was never lit, the most recently played first. A move, an Undo or a hint counts as play, so a town with only a hint takes one of the 100 places, though it isn't listed. Opening a town or looking at the list changes nothing that's saved.
 - While a dial on the map has the focus, no number key or Backspace changes another dial. While a block is open, they change none, and Shift and an arrow key point no meter. A hint that selects a dial takes the focus there if it was on a dial, and otherwise leaves it alone.
 - Pressing a meter never moves or resizes the map. If the press closes a hint, the strip under the map keeps that hint's room until the next hint or town, or until the lights come on.
+- When Hint or Hint here gives a hint, the page scrolls just far enough to show all of it, or to put its start at the top if it's taller than the window. A hint never scrolls within itself: a long one shrinks the map, and then lengthens the page. The focus doesn't follow, and a dial that takes it isn't scrolled to.
 - Start over asks first, with the focus on Cancel. While it asks, no key makes a move, and the second half of a double press doesn't answer. Undo takes back "Clear them".
 - A move in another tab clears this tab's Undo for that town, and closes its hint, even in a trial. Starting over doesn't reset the count of hints.
 
@@ -107,6 +108,7 @@ Each town is checked as it's made: the solver has to finish it without a guess, 
 - Which marks are drawn and announced as supposed, and the numbers that a supposition puts on the map.
 - That keys change only the focused dial, while the focus and the selection are moved at random, and that no key marks anything but the selected dial and its meters.
 - That the map and the page keep their place and size as meters are pressed, in six windows, with hints, trials and tools drawn at random.
+- That a hint is brought into the window, by both buttons and both keys, in four windows.
 - Start over's question: its words, its focus, and what keys, Back and a double press do while it's open.
 - That Towns draws Carry on, follows another tab's play, saves nothing, and fits a phone with 100 entries.
 - That the first release's notebook is carried over, and that marks don't rely on the storage that a crash can lose.

@@ -1,8 +1,7 @@
 .page {
   display: grid;
-  grid-template: auto minmax(0, 1fr) / minmax(0, 1fr);
-  height: 100dvh;
-  min-height: 36rem;
+  grid-template: auto 1fr / minmax(0, 1fr);
+  min-height: max(100dvh, 36rem);
   max-width: 88rem;
   margin: auto;
   padding: 0 1.5rem 1.25rem;
@@ -13,12 +12,13 @@
 h1 { margin: 0 auto 0 0; font-size: 1.4rem }
 h1 span { color: var(--lamp); font-style: italic }
 
+/* The map gives way to a long hint only so far, and then the page grows. */
 .desk {
   display: grid;
   grid-template:
     "heading toolbar" auto
     "town    trial" auto
-    "town    bench" minmax(0, 1fr)
+    "town    bench" minmax(10rem, 1fr)
     "caption bench" auto
     / minmax(0, 1fr) 22rem;
   gap: 0.75rem 2rem;
@@ -47,8 +47,13 @@ h1 span { color: var(--lamp); font-style: italic }
 
 .lit .town::before { opacity: 1; transition: opacity 2.5s }
 
+/* Side by side, the map and the workbench take the room that's left, and ask for none. */
+@media (width > 52rem) {
+  .town, .desk > :global(.bench) { contain: size }
+}
+
 @media (max-width: 52rem) {
-  .page { height: auto; min-height: 100dvh; align-items: start; padding: 0 0.6rem 1rem }
+  .page { min-height: 100dvh; align-items: start; padding: 0 0.6rem 1rem }
   .masthead { gap: 0; padding: 0.4rem 0 }
   .masthead button { padding-inline: 0.6rem }
   .masthead :global(svg) { display: none }

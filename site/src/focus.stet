@@ -1,4 +1,5 @@
 // Which dial of the map has the focus. That's the one that a screen reader names.
+import browser
 import ./rules/grid { Junction }
 import ./rules/town { Town }
 
@@ -10,3 +11,7 @@ pub fn dial_in(town: Town) -> Junction? {
 }
 
 pub fn move_to(junction: Junction) { Window.focus(dial_id(junction)) }
+
+pub fn move_without_scrolling(junction: Junction) {
+  document.get_element_by_id(dial_id(junction))?.focus(prevent_scroll: true)
+}

@@ -134,23 +134,28 @@ pub fn redo_move() {
 pub fn ask_for_hint() {
   if @current.ask_for_hint() { save() }
   found = @hint else return
-  @closed_by_meter = none
   select(match found.deduction {
     :lead(_, _, :around(index, _)) | :lead(_, _, :supposing(_, :block(index))) => :block(index)
     else => :dial(found.deduction.wire().to)
   })
 
-  if @selection is :dial(junction) and focus.dial_in(@town) is not none { focus.move_to(junction) }
+  if @selection is :dial(junction) and focus.dial_in(@town) is not none { focus.move_without_scrolling(junction) }
+  present_hint()
 }
 
 pub fn ask_about_open_block() {
   :block(index) = @selection else return
   if @current.ask_about_block(index) {
     save()
-    @closed_by_meter = none
+    present_hint()
   } else {
     @fruitless_asks += 1
   }
+}
+
+fn present_hint() {
+  @closed_by_meter = none
+  Window.scroll_into_view("hint-in-window")
 }
 
 pub fn follow_hint() {

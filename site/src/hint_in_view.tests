@@ -1,15 +1,14 @@
 // A hint is brought into the window when it's asked for.
-import test_tabs { BrowserTab, css }
+import test_tabs { BoundingBox, BrowserTab, css }
 import ./steps { block, crossed_stall, dial, hint_text, open_in_window, set_dials, touch, wire }
 
 with test_tabs
 
 const hint = css(".hint")
 
-// A page scrolls by whole pixels, so an edge may be a fraction of one out.
 fn is_in_window(tab: BrowserTab, target: Str, height: Int) -> Bool {
   box = tab.bounding_box(target)
-  box.y > -1.0 and box.y + box.height < F64(height) + 1.0
+  box.y >= 0.0 and box.y + box.height <= F64(height)
 }
 
 fn scrolled_by(tab: BrowserTab) -> F64 { -tab.bounding_box(css(".page")).y }
@@ -31,6 +30,17 @@ test "on a short phone Hint here scrolls back to its hint, and on a taller one i
   expect hint_text(tab).starts_with("E1 leads E2.") and is_in_window(tab, hint, height)
   expect tab.texts(css(".bench h2")) == ["Block C1–E2"] and tab.is_focused("Hint here")
   expect (scrolled_by(tab) == foot) == (height == 640)
+}
+
+test "the second half of a double press doesn't mark what the scroll has put under it" {
+  tab = open_in_window("12", 844, 300)
+  touch(tab, block("C1–E2"))
+  tab.point_at("Hint here", 10.0, 16.0)
+  button = tab.bounding_box("Hint here")
+  spot = BoundingBox { x: button.x + 10.0, y: button.y + 16.0, width: 1.0, height: 1.0 }
+  tab.double_click("Hint here")
+  expect tab.bounding_box(css(".legs")).overlaps(spot)
+  expect is_in_window(tab, hint, 300) and tab.is_disabled("Undo")
 }
 
 type Way = hint_button | hint_key | hint_key_on_a_dial | hint_here_button | hint_here_key
@@ -69,16 +79,17 @@ test "however it's asked for, all of a hint is in the window, or its start, with
     for scroll in [-2000.0, 300.0, 2000.0] {
       before = ask(way, tab, scroll)
       box = tab.bounding_box(hint)
-      expect is_in_window(
-        tab,
-        if box.height <= F64(height) { hint } else { css(".hint > p") },
-        height,
-      )
+      wanted = if box.height <= F64(height) { hint } else { css(".hint > p") }
+      expect is_in_window(tab, wanted, height)
 
       // None of its words are cut off inside it.
       expect tab.bounding_boxes(css(".hint p")).all(it => it.y + it.height < box.y + box.height)
-      unscrolled = box.y + scrolled_by(tab) - before
-      if 0.0 <= unscrolled <= F64(height) - box.height { expect scrolled_by(tab) == before }
+
+      // A hint may open a shorter tool, and a page can't stay scrolled past its foot.
+      unmoved = min(before, (tab.bounding_box(css(".page")).height - F64(height)).round())
+      if 0.0 <= box.y + scrolled_by(tab) - unmoved <= F64(height) - box.height {
+        expect scrolled_by(tab) == unmoved
+      }
 
       // This closes the hint. Without it, the next press is for one that's on show already.
       if scroll > 0.0 {

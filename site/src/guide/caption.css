@@ -6,6 +6,7 @@ p { margin: 0; font-size: 1rem; line-height: 1.45 }
 .advice { max-width: 48rem; margin: auto; color: #c5d0ec; text-align: center; text-wrap: balance }
 
 .slip {
+  position: relative;
   display: grid;
   grid-template-columns: 1fr auto;
   align-items: center;
@@ -16,21 +17,23 @@ p { margin: 0; font-size: 1rem; line-height: 1.45 }
   background: #10302f;
 }
 
+/* The page scrolls to this, which covers the hint, or as much of its start as the window holds. It
+   takes in the border, and half a pixel more since the scroll is rounded. */
+#hint-in-window { position: absolute; inset: -1.5px; max-height: 100dvh; pointer-events: none }
+
 .slip strong { color: var(--hint) }
 .slip button { grid-area: 1 / 2; background: var(--hint); color: var(--night) }
 .correction { color: #ffb3b3 }
 
-/* A long supposition scrolls, so that there's room to follow it on the map. */
-.slip div { grid-column: 1 / -1; max-height: 26vh; overflow-y: auto; font-size: 0.875rem }
-.slip div ol { margin: 0; padding-inline-start: 1.5rem }
-.slip div li, .slip div p { margin: 0 0 0.15rem; font-size: inherit; line-height: 1.35 }
-.slip div li::marker { color: var(--hint); font-weight: 700 }
+.slip div { grid-column: 1 / -1; font-size: 0.875rem }
+ol { margin: 0; padding-inline-start: 1.5rem }
+li, .slip div p { margin: 0 0 0.15rem; font-size: inherit; line-height: 1.35 }
+li::marker { color: var(--hint); font-weight: 700 }
 .conflict { color: #ffb3b3 }
 
 @media (max-width: 52rem) {
   .caption { min-height: 0 }
   p { font-size: 0.875rem }
   .advice { text-align: start; text-wrap: wrap }
-  .slip div { max-height: none }
   .slip { gap: 0.5rem; padding: 0.5rem 0.7rem }
 }

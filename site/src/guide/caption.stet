@@ -47,6 +47,7 @@ view HintCard(card: Card, is_shown: Bool) {
   Card { hint, is_correction } = card
 
   <div class="slip" class.hint={is_shown} class.unseen={not is_shown}>
+    if is_shown { <span id="hint-in-window"></span> }
     <p>
       if is_correction { <span class="correction">"One of your marks is off. "</span> }
       <strong>{conclusion(hint.deduction)}</strong>
