@@ -93,6 +93,8 @@ A *sheet* is what's saved for one town: its marks, its trial and its count of hi
 
 Each town is checked as it's made: the solver has to finish it without a guess, and at most one meter in twenty may read 0. For a hard town the solver may suppose, and plain steps have to fall short, even with every loop shown. None is handed out that fails, and the proofs of one answer and of a shown turn rest on that.
 
+Each Undo and Redo checks that it stays in the same town, and the proof that a hint outlasts them rests on that.
+
 ## What's only tested
 
 - That a link or a saved sheet goes on naming the same town. Every clue is pinned for the whole tour, Crossed Wires, 23 random towns of each size, hard or not, and 17 daily ones.
@@ -105,6 +107,7 @@ Each town is checked as it's made: the solver has to finish it without a guess, 
 - That Hint here misses no meter, which is compared with a slow search, and builds on all the work that Hint does but not on a guess. Also that the page asks about the open block and leaves it open, and when its message comes and goes.
 - What a move does to the marks that it names, the loop's running total, and what turns red when a block is only partly set.
 - That the page passes each move, address and other tab's save to the game, and saves the result. Two tabs play at random beside a plain model, which also covers longer runs of Undo and Redo.
+- That a tried supposition keeps its words and its numbers on the page.
 - Which marks are drawn and announced as supposed, and the numbers that a supposition puts on the map.
 - That keys change only the focused dial, while the focus and the selection are moved at random, and that no key marks anything but the selected dial and its meters.
 - That the map and the page keep their place and size as meters are pressed, in six windows, with hints, trials and tools drawn at random.

@@ -52,7 +52,10 @@ pub var is_marking_maybes = false
 // The longest card that pressing a meter could bring or take away. The page keeps room for it, or
 // the map would move between a meter's two presses.
 pub live card_to_fit = match @card {
-  some(shown) => Card { ..shown, is_correction: shown.is_correction or @current.began_as_correction }
+  some(shown) => Card {
+    ..shown,
+    is_correction: shown.is_correction or @current.began_as_correction,
+  }
   none => @closed_by_meter
 }
 
@@ -139,7 +142,10 @@ pub fn ask_for_hint() {
     else => :dial(found.deduction.wire().to)
   })
 
-  if @selection is :dial(junction) and focus.dial_in(@town) is not none { focus.move_without_scrolling(junction) }
+  if @selection is :dial(junction) and focus.dial_in(@town) is not none {
+    focus.move_without_scrolling(junction)
+  }
+
   present_hint()
 }
 
