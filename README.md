@@ -40,7 +40,7 @@ It's written in Stet, whose pages are experimental, and has only been tried in C
 - The browser keeps the marks of the whole tour and of the last 100 other towns, and which towns were ever lit, even through a crash. An older town that's still open in a tab keeps its marks there, and its next move saves them again.
 - Carry on lists every kept town off the tour that has a dial, maybe or arrow of the player's, or one that Drop would bring back, and was never lit, the most recently played first. A move, an Undo or a hint counts as play, so a town with only a hint takes one of the 100 places, though it isn't listed. Opening a town or looking at the list changes nothing that's saved.
 - While a dial on the map has the focus, no number key or Backspace changes another dial. While a block is open, they change none, and Shift and an arrow key point no meter. A hint that selects a dial takes the focus there if it was on a dial, and otherwise leaves it alone.
-- Pressing a meter never moves or resizes the map. If the press closes a hint, the strip under the map keeps that hint's room until the next hint or town, or until the lights come on.
+- Pressing a meter never moves or resizes the map. If the press closes a hint, the strip under the map keeps that hint's room until the next hint or town. It gives up that room while the lights are on, and takes it back if Undo puts them out.
 - When Hint or Hint here gives a hint, the page scrolls just far enough to show all of it, or to put its start at the top if it's taller than the window. A hint never scrolls within itself: a long one shrinks the map, and then lengthens the page. The focus doesn't follow, and a dial that takes it isn't scrolled to.
 - Start over asks first, with the focus on Cancel. While it asks, no key makes a move, and the second half of a double press doesn't answer. Undo takes back "Clear them".
 - A move in another tab clears this tab's Undo for that town, and closes its hint, even in a trial. Starting over doesn't reset the count of hints.
