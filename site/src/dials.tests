@@ -51,6 +51,17 @@ test "maybes don't set a dial, and come back when its position is erased" {
   expect readings(tab) == "12 . . . . ."
 }
 
+test "each maybe is a dot on the map, and up to three are numbers too" {
+  tab = open_tab("/")
+  touch(tab, dial("B1"))
+  tab.click("Maybe")
+  for numeral in [12, 3, 6] { tab.click("Position {numeral}") }
+  dots = css("{dial("B1")} .maybe")
+  expect tab.count(dots) == 3 and readings(tab) == "12 3·6·12 . . . ."
+  tab.click("Position 9")
+  expect tab.count(dots) == 4 and readings(tab) == "12 . . . . ."
+}
+
 test "the lights come on at the last right dial, and not for the mirror image" {
   tab = open_tab("/")
   set_dials(tab, "B1=11 C1=7 A2=3 B2=8 C2=12")

@@ -1,5 +1,5 @@
 import test_tabs { BrowserTab, css, open_tab }
-import ./steps { dial, readings }
+import ./steps { dial, readings, touch }
 
 with test_tabs
 
@@ -14,6 +14,11 @@ fn pull(tab: BrowserTab, name: Str, right: F64, down: F64) {
   point(tab, name, 0.0, 0.0)
   tab.pointer_down()
   point(tab, name, right, down)
+}
+
+fn drag_to_three(tab: BrowserTab, name: Str) {
+  pull(tab, name, 0.8, 0.0)
+  tab.pointer_up()
 }
 
 test "a hand follows a drag, and is set in one step when it's let go" {
@@ -44,5 +49,23 @@ test "a shaky click on the rim only selects, and the known hand can't be dragged
   tab.pointer_up()
   expect tab.is_visible("Generator B1")
   pull(tab, "A1", 0.8, 0.0)
+  expect readings(tab) == "12 . . . . ."
+}
+
+test "a drag marks or unmarks a maybe while Maybe is on, and never takes back a dial that's set" {
+  tab = open_tab("/")
+  touch(tab, dial("B1"))
+  tab.click("Maybe")
+  drag_to_three(tab, "B1")
+  expect tab.texts(css("{dial("B1")} .maybes")) == ["3"] and tab.is_visible("Generator B1, not set")
+  drag_to_three(tab, "B1")
+  expect readings(tab) == "12 . . . . ."
+  tab.click("Maybe")
+  for _ in 0..2 {
+    drag_to_three(tab, "B1")
+    expect tab.is_visible("Generator B1, set to 3")
+  }
+
+  tab.press("delete")
   expect readings(tab) == "12 . . . . ."
 }

@@ -189,6 +189,18 @@ test "the message outlasts what changes no mark or selection, and once gone does
   expect readings(tab) == "12 1 . 9 4 ." and is_open(tab, "A1–B2") and not says_nothing(tab)
 }
 
+// Both towns start with A2 at 5, and both blocks are their town's third, so only the town changes.
+test "the message doesn't follow the player back to another town" {
+  tab = open_tab("/?town=village-137")
+  for button in ["Towns", "Crossed Wires"] { tab.click(button) }
+  ask_about(tab, "C1–D2")
+  expect says_nothing(tab)
+  tab.back()
+  expect is_open(tab, "A2–B3") and not says_nothing(tab)
+  tab.click("Hint here")
+  expect hint_text(tab).starts_with("A2 leads B2.")
+}
+
 test "on a touch phone, the button covers no words, and the message moves no row" {
   tab = open_blank_tab()
   tab.add_touch_screen()

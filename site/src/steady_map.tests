@@ -2,7 +2,8 @@
 import random
 import test_tabs { BoundingBox, BrowserTab, css, wait }
 import ./steps {
-  block, crossed_stall, dial, hint_text, meter_label, open_in_window, set_dials, touch, wire,
+  block, crossed_stall, dial, hint_text, meter_label, open_in_window, set_dials, set_dials_like,
+  start_over, touch, wire,
 }
 
 with test_tabs
@@ -66,6 +67,29 @@ test "the map gets its room back once a hint is pencilled in, or in the next tow
     for button in ["Towns", "First Light"] { tab.click(button) }
     expect tab.bounding_box(map) == other
   }
+}
+
+test "a closed hint's room is kept through other moves, except while the lights are on" {
+  set_time_limit(120s)
+  tab = open_in_window("hard-lesson", 1366, 650)
+  full = tab.bounding_box(map)
+  set_dials(tab, crossed_stall)
+  tab.click("Hint")
+  smaller = tab.bounding_box(map)
+  expect smaller.height < full.height
+  touch(tab, wire("C3–D3"))
+  expect hint_text(tab) == "" and tab.bounding_box(map) == smaller
+  set_dials(tab, "C2=8")
+  expect tab.bounding_box(map) == smaller
+  tab.click("Undo")
+  expect tab.bounding_box(map) == smaller
+  start_over(tab)
+  expect tab.bounding_box(map) == smaller
+  tab.click("Undo")
+  set_dials_like(tab, "12 11 6 9 / 5 6 8 1 / 1 8 10 2")
+  expect tab.is_visible("Next town") and tab.bounding_box(map) == full
+  tab.click("Undo")
+  expect tab.bounding_box(map) == smaller
 }
 
 test "nothing moves as a tried supposition starts and stops calling a mark off" {

@@ -1,7 +1,7 @@
 // What a player does and reads, for the page tests to share.
 import test_tabs { BrowserTab, css, open_blank_tab }
 import ./rules/phase { numeral }
-import ./rules/samples { town_named }
+import ./rules/samples { dials_of, town_named }
 import ./rules/supposition { solve_by_supposing }
 
 pub fn dial(name: Str) -> Text { ".dial[data-name={name}]" }
@@ -28,6 +28,15 @@ pub fn set_dials(tab: BrowserTab, settings: Str) {
   for setting in settings.words() {
     touch(tab, dial(setting[..2]))
     tab.click("Position {setting[3..]}")
+  }
+}
+
+// Sets dials until the map reads like a picture such as "12 1 . / . 4 .". It erases none.
+pub fn set_dials_like(tab: BrowserTab, picture: Str) {
+  for junction, position in dials_of(picture) {
+    if tab.texts(css("{dial(junction.name())} .reading")) != ["{numeral(position)}"] {
+      set_dials(tab, "{junction.name()}={numeral(position)}")
+    }
   }
 }
 

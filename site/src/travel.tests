@@ -2,7 +2,9 @@ import test_tabs { css, open_blank_tab, open_tab, wait }
 import time
 import ./rules/phase { numeral }
 import ./rules/samples { town_named }
-import ./steps { block, dial, first_answer, light, readings, set_dials, start_over, touch, wire }
+import ./steps {
+  block, dial, first_answer, light, readings, set_dials, set_dials_like, start_over, touch, wire,
+}
 
 with test_tabs
 
@@ -112,6 +114,18 @@ test "after the tour's last town comes a random Capital" {
   light(tab, "12")
   tab.click("Next town")
   expect tab.address().starts_with("/?town=capital-") and tab.count(css(".dial")) == 30
+}
+
+test "after a day's town comes a random Borough, and after a Village another" {
+  set_time_limit(120s)
+  (slug, answer, next) = each(
+    ("2027-01-08", "11 8 9 11 / 4 12 8 4 / 5 10 6 7 / 5 9 5 3", "borough-"),
+    ("village-0", "1 12 1 / 5 9 8 / 2 10 3", "village-"),
+  )
+  tab = open_tab("/?town={slug}")
+  set_dials_like(tab, answer)
+  tab.click("Next town")
+  expect tab.address().starts_with("/?town={next}") and tab.address() != "/?town={slug}"
 }
 
 test "a link that names no town says so" {

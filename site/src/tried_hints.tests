@@ -92,6 +92,29 @@ test "a supposition that began as a correction says so only while the mark is st
   }
 }
 
+test "a supposition that's first given in a trial corrects a supposed arrow, until Drop" {
+  tab = open_tab("/?town=hard-lesson")
+  set_dials(tab, crossed_stall)
+  tab.click("Suppose")
+  for _ in 0..2 { touch(tab, wire("C1–C2")) }
+  tab.click("Hint")
+  expect on_show(tab)[0] == "One of your marks is off. C2 leads C1. Suppose C1 led."
+  expect tab.texts(css(".hint button")) == ["Correct it"]
+  tab.click("Drop")
+  expect on_show(tab)[0] == "C2 leads C1. Suppose C1 led."
+  expect tab.texts(css(".hint button")) == ["Pencil it in"]
+}
+
+test "a move in another tab closes a supposition that's being tried, and leaves the trial open" {
+  (first, second) = (hint_at_the_stall(), open_tab("/?town=hard-lesson"))
+  first.click("Suppose")
+  expect on_show(first).has("?") and first.is_enabled("Undo")
+  touch(second, wire("C3–D3"))
+  expect meter_label(first, "C3–D3").ends_with("D3 leads, supposed")
+  expect first.is_enabled("Keep") and first.is_enabled("Drop")
+  expect on_show(first) == [] and first.is_disabled("Undo")
+}
+
 test "with no trial open, a supposition goes with the first mark" {
   tab = hint_at_the_stall()
   touch(tab, wire(each("C1–C2", "C3–D3")))

@@ -4,6 +4,7 @@ import ../rules/samples { at, town_named }
 import ../rules/solver { deductions, solve }
 import ../rules/supposition { next_deductions }
 import ../rules/town { Block, Town }
+import ../steps { set_dials }
 
 with test_tabs
 
@@ -28,6 +29,16 @@ test "with a turn beside the golden generator, the advice is to start there" {
 
 test "a town that teaches the game has its lesson in place of that advice" {
   expect advice_in(open_tab("/?town=4")).starts_with("A long block has six wires")
+}
+
+test "First Light's lesson goes on once four dials are set, and Undo takes it back" {
+  tab = open_tab("/")
+  set_dials(tab, "B1=1 B2=4")
+  expect advice_in(tab).starts_with("Set every dial to light the town.")
+  set_dials(tab, "A2=9")
+  expect advice_in(tab).starts_with("A meter's arrow points to the dial that's ahead.")
+  tab.click("Undo")
+  expect advice_in(tab).starts_with("Set every dial to light the town.")
 }
 
 test "the advice in a hard town says that it needs a supposition" {
