@@ -4,14 +4,13 @@ import storage
 import ./focus
 import ./rules/grid { Junction }
 import ./rules/hints { Hint }
-import ./rules/marks { Marks }
 import ./rules/moves { Move, meter_click }
 import ./rules/notebook { Notebook }
 import ./rules/phase { Position }
 import ./rules/places { Place }
 import ./rules/session { Session }
-import ./rules/supposed { Supposed }
 import ./rules/town { Town, Wire }
+import ./rules/work { Work }
 
 // What's open on the workbench.
 pub type Selection = dial(Junction) | block(index: Size)
@@ -34,14 +33,14 @@ var current = Session.open(first_place(), @saved.value)
 
 pub live place = @current.board.place
 pub live town = @current.board.town.value
-pub live marks = @current.board.marks
+pub live work = @current.board.work
+pub live marks = @work.marks
 pub live hint = @current.hint
 pub live card = @hint.map(hint => Card { hint, is_correction: @current.is_correcting() })
 pub live hints_given = @current.hints_given
 pub live is_lit = @town.is_solved_by(@marks.dials)
-pub live is_in_trial = @current.board.before_trial is not none
-pub live supposed = Supposed { marks: @marks, before_trial: @current.board.before_trial }
-pub live is_untouched = @marks == Marks.start(@town) and not @is_in_trial
+pub live is_in_trial = @work.is_in_trial()
+pub live is_untouched = @work == Work.start(@town)
 pub live can_undo = @current.can_undo()
 pub live can_redo = @current.can_redo()
 

@@ -27,7 +27,7 @@ pub view DialTool(junction: Junction) {
   <div
     class="picture clock"
     class.known={@is_known}
-    class.supposed={game.supposed.has_dial(junction)}
+    class.supposed={game.work.supposes_dial(junction)}
   >
     <svg viewBox="-50 -50 100 100" aria-hidden="true">
       <circle class="face" r="49"/>
@@ -61,7 +61,7 @@ view Numeral(junction: Junction, position: Position) {
   live is_set = game.marks.dials.get(junction) == position
   live is_maybe = game.marks.maybes_at(junction).has(position)
   live is_supposed =
-    (@is_set and game.supposed.has_dial(junction)) or game.supposed.has_maybe(junction, position)
+    (@is_set and game.work.supposes_dial(junction)) or game.work.supposes_maybe(junction, position)
 
   <button
     class="plain numeral"

@@ -70,7 +70,7 @@ view LegRow(leg: Leg, landing: Landing?) {
 
 view StepButton(leg: Leg, step: Step) {
   live is_chosen = leg.step == step
-  live is_supposed = @is_chosen and game.supposed.has_arrow(leg.wire)
+  live is_supposed = @is_chosen and game.work.supposes_arrow(leg.wire)
   live is_fixed_by_dials = leg.wire.fits(game.marks.dials) and not game.marks.is_faulty(leg.wire)
 
   <button

@@ -8,6 +8,7 @@ import ../rules/walk { outcome }
 import ../rules/samples {
   crossed_wires, dials_of, pair_of_blocks, scribbles, town_named, wire_between,
 }
+import ../rules/work { Work }
 import ./reader { Argument, Reader }
 
 test "a conflict with a neighbor's dial gives the position and both gaps" {
@@ -40,15 +41,15 @@ test "a block with no number names the dial that its loop has to come back to" {
 
 test "in random towns, every hint can be explained, and following it turns nothing red" {
   town = Place.random(Scale.all[each(0..4)], each(0..5)).town()
-  var marks = Marks.start(town), before_trial: Marks? = none
-  while next_hint(town, marks) is some(hint) {
+  var work = Work.start(town)
+  while next_hint(town, work.marks) is some(hint) {
     expect not reason(hint, town).is_empty()
-    pencil_in(hint.deduction).make(town, edit marks, edit before_trial)
-    expect not town.wires.any(wire => marks.is_faulty(wire))
-    expect not town.blocks.any(block => outcome(block, town, marks).is_wrong())
+    pencil_in(hint.deduction).make(town, edit work)
+    expect not town.wires.any(wire => work.marks.is_faulty(wire))
+    expect not town.blocks.any(block => outcome(block, town, work.marks).is_wrong())
   }
 
-  expect town.is_solved_by(marks.dials)
+  expect town.is_solved_by(work.marks.dials)
 }
 
 test "the reader refuses a figure that isn't the map's, and a conflict that isn't one" {
@@ -73,22 +74,23 @@ test "the reader refuses a figure that isn't the map's, and a conflict that isn'
 
 test "every hint's words are true to the map and make their case, whatever was marked on it" {
   set_time_limit(120s)
-  var seen = Set<Argument>(), before_trial: Marks? = none
+  var seen = Set<Argument>()
   for seed in 0..80 {
     town = Place.random(Scale.all[seed % 4], seed).town()
-    var marks = if seed < 20 {
-      Marks.start(town)
+    var work = if seed < 20 {
+      Work.start(town)
     } else {
-      scribbles(town, seed, mistakes: seed % 7)
+      Work { marks: scribbles(town, seed, mistakes: seed % 7) }
     }
 
-    while next_hint(town, marks) is some(hint) {
+    while next_hint(town, work.marks) is some(hint) {
       words = "{conclusion(hint.deduction)} {reason(hint, town)}"
-      seen.add(Reader { town, marks }.accept(words) else panic("with seed {seed}: {words}"))
-      pencil_in(hint.deduction).make(town, edit marks, edit before_trial)
+      reader = Reader { town, marks: work.marks }
+      seen.add(reader.accept(words) else panic("with seed {seed}: {words}"))
+      pencil_in(hint.deduction).make(town, edit work)
     }
 
-    expect town.is_solved_by(marks.dials)
+    expect town.is_solved_by(work.marks.dials)
   }
 
   expect seen == Set.of([

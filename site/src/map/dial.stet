@@ -16,7 +16,7 @@ pub view Dial(junction: Junction) {
     class="dial"
     class.set={@position is not none}
     class.known={junction == game.town.known}
-    class.supposed={game.supposed.has_dial(junction)}
+    class.supposed={game.work.supposes_dial(junction)}
     class.running={game.is_lit}
     data-name={junction.name()}
     transform={at_junction(junction)}
@@ -47,14 +47,14 @@ view Maybes(junction: Junction) {
 
   for position in @positions {
     dot = on_dial(F64(position), 18.0)
-    is_supposed = game.supposed.has_maybe(junction, position)
+    is_supposed = game.work.supposes_maybe(junction, position)
     <circle class="maybe" class.supposed={is_supposed} cx={dot.x} cy={dot.y} r="2.6"/>
   }
   if 1 <= @positions.size <= 3 {
     <text class="maybes" font-size={if @positions.size < 3 { 11 } else { 8 }}>
       for i, position in @positions key position {
         if i > 0 { "·" }
-        <tspan class.supposed={game.supposed.has_maybe(junction, position)}>
+        <tspan class.supposed={game.work.supposes_maybe(junction, position)}>
           {numeral(position)}
         </tspan>
       }

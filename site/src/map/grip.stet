@@ -80,13 +80,13 @@ fn from_center(event: PointerEvent) -> Point {
 fn describe(junction: Junction) -> Text {
   position = game.marks.dials.get(junction) else return describe_blank(junction)
   state = if junction == game.town.known { "known to be at" } else { "set to" }
-  doubt = if game.supposed.has_dial(junction) { ", supposed" } else { "" }
+  doubt = if game.work.supposes_dial(junction) { ", supposed" } else { "" }
   "Generator {junction.name()}, {state} {numeral(position)}{doubt}"
 }
 
 fn describe_blank(junction: Junction) -> Text {
   maybes = game.marks.maybes_at(junction)
-    .filter(position => game.supposed.has_maybe(junction, position))
+    .filter(position => game.work.supposes_maybe(junction, position))
     .map(position => ", supposed maybe {numeral(position)}")
   "Generator {junction.name()}, not set{maybes.join("")}"
 }

@@ -16,7 +16,7 @@ pub view Meter(wire: Wire) {
   <g
     class="wire"
     class.pointed={@step != 0}
-    class.supposed={game.supposed.has_arrow(wire)}
+    class.supposed={game.work.supposes_arrow(wire)}
     class.live={wire.fits(game.marks.dials)}
     class.faulty={game.marks.is_faulty(wire)}
     class.hinted={@is_hinted}
@@ -46,7 +46,7 @@ pub view Meter(wire: Wire) {
 fn describe(wire: Wire, step: Int) -> Text {
   reading = "Meter {wire.name()} reads {wire.gap}"
   lead = if step == 0 { "" } else { ", {wire.leader(step).name()} leads" }
-  doubt = if game.supposed.has_arrow(wire) { ", supposed" } else { "" }
+  doubt = if game.work.supposes_arrow(wire) { ", supposed" } else { "" }
   fault = if game.marks.is_faulty(wire) { ", but the dials disagree" } else { "" }
   "{reading}{lead}{doubt}{fault}"
 }

@@ -17,7 +17,7 @@ pub fn block_hint(index: Size, town: Town, marks: Marks) -> Hint? {
   }
 
   // It takes the first meter that the solver has news of, and the block's own loop if it can.
-  spec news = deductions(town, retraced_work(town, marks)).filter(it => not it.is_shown_by(marks))
+  spec news = deductions(town, retraced_marks(town, marks)).filter(it => not it.is_shown_by(marks))
   spec first = town.blocks[index].wires.first_where(wire => news.any(it => it.points(wire)))
   claim (result is none) == (first is none)
   claim if result is some(hint) and first is some(wire) {
@@ -26,7 +26,7 @@ pub fn block_hint(index: Size, town: Town, marks: Marks) -> Hint? {
         == news.any(it => it.points(wire) and it.argues_from(index))
   }
 
-  basis = retraced_work(town, marks)
+  basis = retraced_marks(town, marks)
   found = deductions(town, basis).filter(it => not it.is_shown_by(marks))
   wire = try town.blocks[index].wires.first_where(side => found.any(it => it.points(side)))
   choices = found.filter(it => it.points(wire))
@@ -44,17 +44,17 @@ pub fn block_hint(index: Size, town: Town, marks: Marks) -> Hint? {
 
 // The player's marks that can be reasoned out from the known generator, by way of their other
 // marks. They may have counted along an arrow in their head, and left its dial blank.
-fn retraced_work(town: Town, marks: Marks) -> Marks {
+fn retraced_marks(town: Town, marks: Marks) -> Marks {
   claim are_forced(result, town) and result.are_shown_by(marks)
 
-  var work = Marks.start(town)
+  var retraced = Marks.start(town)
   loop {
-    invariant are_forced(work, town)
+    invariant are_forced(retraced, town)
 
-    made = next_deductions(town, work).filter(it => it is :count(_, _) or it.is_shown_by(marks))
+    made = next_deductions(town, retraced).filter(it => it is :count(_, _) or it.is_shown_by(marks))
     if made.is_empty() { break }
-    write_all(made, town, edit work)
+    write_all(made, town, edit retraced)
   }
 
-  work.part_shown_by(marks)
+  retraced.part_shown_by(marks)
 }

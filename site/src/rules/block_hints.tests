@@ -76,7 +76,7 @@ fn slow_steps(side: Wire, town: Town, basis: Marks) -> List<Deduction> {
 }
 
 fn compare_with_a_slow_search(town: Town, marks: Marks) {
-  basis = retraced_work(town, marks)
+  basis = retraced_marks(town, marks)
   for index, block in town.blocks {
     corners = block.lot.edge()
     sides = List.filled_by(corners.size, i => {
@@ -117,9 +117,9 @@ test "a block's hint builds on all the work that Hint does, whatever was marked"
   town = sample_town(seed)
   var marks = scribbles(town, seed, mistakes: seed % 3)
   while next_hint(town, marks) is some(hint) {
-    work = retraced_work(town, marks)
-    expect hint.basis.dials.all((junction, position) => work.dials.get(junction) == position)
-    expect hint.basis.arrows.keys().all(arrow => work.shown_step(arrow) == arrow.gap)
+    retraced = retraced_marks(town, marks)
+    expect hint.basis.dials.all((junction, position) => retraced.dials.get(junction) == position)
+    expect hint.basis.arrows.keys().all(arrow => retraced.shown_step(arrow) == arrow.gap)
     hint.deduction.write_on(edit marks)
   }
 }

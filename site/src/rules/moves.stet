@@ -5,6 +5,7 @@ import ./marks { Marks }
 import ./phase { Position, Step }
 import ./town { Town, Wire }
 import ./walk { Landing }
+import ./work { Work }
 
 pub type Move =
   | set_dial(Junction, Position)
@@ -18,78 +19,71 @@ pub type Move =
   | keep
   | drop
 
-// While a trial is open, `before_trial` has the marks from when it opened.
-pub fn Move.make(self, town: Town, edit marks: Marks, edit before_trial: Marks?) {
-  proved require marks.dials.get(town.known) == town.known_position
-  proved require is_proper_trial(before_trial, town, marks)
-  claim is_proper_trial(before_trial, town, marks)
-
-  // The known generator can't be moved or erased.
-  claim marks.dials.get(town.known) == town.known_position
+pub fn Move.make(self, town: Town, edit work: Work) {
+  proved require work.is_proper_for(town)
+  claim work.is_proper_for(town)  // So the known generator can't be moved or erased.
 
   // A stray click can't put the lights out.
-  claim if town.is_solved_by(old marks.dials) and self is not :start_over {
-    identical(marks, old marks)
+  claim if town.is_solved_by(old work.marks.dials) and self is not :start_over {
+    identical(work.marks, old work.marks)
   }
 
   // The move that lights the town leaves no arrow to disagree with its dials.
-  claim if town.is_solved_by(marks.dials) { marks.arrows.is_empty() or identical(marks, old marks) }
+  claim if town.is_solved_by(work.marks.dials) {
+    work.marks.arrows.is_empty() or identical(work.marks, old work.marks)
+  }
 
-  claim if self is :start_over { marks == Marks.start(town) }
+  claim if self is :start_over { work.marks == Marks.start(town) }
 
   // A trial remembers the marks that it opened with, until one of four things ends it.
-  claim if self is :keep | :drop | :start_over or town.is_solved_by(marks.dials) {
-    before_trial is none
-  } else if self is :suppose and old before_trial is none {
-    identical(before_trial, some(old marks))
+  claim if self is :keep | :drop | :start_over or town.is_solved_by(work.marks.dials) {
+    work.before_trial is none
+  } else if self is :suppose and old work.before_trial is none {
+    identical(work.before_trial, some(old work.marks))
   } else {
-    identical(before_trial, old before_trial)
+    identical(work.before_trial, old work.before_trial)
   }
 
-  claim if self is :suppose | :keep { identical(marks, old marks) }
-  claim if self is :drop { identical(marks, old before_trial else old marks) }
+  claim if self is :suppose | :keep { identical(work.marks, old work.marks) }
+  claim if self is :drop {
+    identical(work.marks, old work.before_trial else old work.marks)
+  }
 
-  // Any other move leaves the rest of the player's work alone, unless it lights the town.
+  // Any other move leaves the rest of the player's marks alone, unless it lights the town.
   claim every junction: Junction {
-    @is_about_dial(junction) or marks.dials.get(junction) == (old marks.dials).get(junction)
+    @is_about_dial(junction)
+      or work.marks.dials.get(junction) == (old work.marks.dials).get(junction)
   }
 
-  claim town.is_solved_by(marks.dials) or every maybe: (Junction, Position) {
-    @is_about_maybe(maybe) or marks.maybes.has(maybe) == (old marks.maybes).has(maybe)
+  claim town.is_solved_by(work.marks.dials) or every maybe: (Junction, Position) {
+    @is_about_maybe(maybe) or work.marks.maybes.has(maybe) == (old work.marks.maybes).has(maybe)
   }
 
-  claim town.is_solved_by(marks.dials) or every arrow: Wire {
-    @is_about_arrow(arrow) or marks.arrows.has(arrow) == (old marks.arrows).has(arrow)
+  claim town.is_solved_by(work.marks.dials) or every arrow: Wire {
+    @is_about_arrow(arrow) or work.marks.arrows.has(arrow) == (old work.marks.arrows).has(arrow)
   }
 
-  if town.is_solved_by(marks.dials) and self is not :start_over { return }
+  if town.is_solved_by(work.marks.dials) and self is not :start_over { return }
   match self {
     :set_dial(junction, _) | :erase_dial(junction) | :toggle_maybe(junction, _)
       if junction == town.known => {}
-    :set_dial(junction, position) => marks.dials[junction] = position
+    :set_dial(junction, position) => work.marks.dials[junction] = position
     :set_dials(landings) => for landing in landings {
-      if landing.junction != town.known { marks.dials[landing.junction] = landing.position }
+      if landing.junction != town.known { work.marks.dials[landing.junction] = landing.position }
     }
-    :erase_dial(junction) => marks.erase_dial(junction)
-    :toggle_maybe(junction, position) => marks.toggle_maybe(junction, position)
-    :draw_arrow(wire, step) => marks.draw_arrow(wire, step)
-    :erase_arrow(wire) => marks.erase_arrow(wire)
-    :start_over => (marks, before_trial) = (Marks.start(town), none)
-    :suppose => if before_trial is none { before_trial = copy marks }
-    :keep => before_trial = none
-    :drop => if before_trial.take() is some(before) { marks = before }
+    :erase_dial(junction) => work.marks.erase_dial(junction)
+    :toggle_maybe(junction, position) => work.marks.toggle_maybe(junction, position)
+    :draw_arrow(wire, step) => work.marks.draw_arrow(wire, step)
+    :erase_arrow(wire) => work.marks.erase_arrow(wire)
+    :start_over => work = Work.start(town)
+    :suppose => if not work.is_in_trial() { work.before_trial = copy work.marks }
+    :keep => work.before_trial = none
+    :drop => if work.before_trial.take() is some(before) { work.marks = before }
   }
 
   // The dials now tell which way every meter points, even where the player's arrow was wrong.
-  if town.is_solved_by(marks.dials) { (marks, before_trial) = (Marks { dials: marks.dials }, none) }
-}
-
-// Only an unlit town has a trial, and Drop neither lights it nor moves its known generator.
-pub spec fn is_proper_trial(before_trial: Marks?, town: Town, marks: Marks) -> Bool {
-  if before_trial is some(before) {
-    before.dials.get(town.known) == town.known_position
-      and not town.is_solved_by(before.dials)
-      and not town.is_solved_by(marks.dials)
+  if town.is_solved_by(work.marks.dials) {
+    work = Work { marks: Marks { dials: work.marks.dials } }
   }
 }
 

@@ -2,17 +2,24 @@
 import json { Json }
 import ./grid { Junction }
 import ./marks { Marks }
-import ./moves { is_proper_trial }
 import ./phase { Position }
 import ./places { Place, is_on_tour, slug_reads_back }
 import ./town { Town, Wire }
+import ./work { Work }
 
 // There's no end to the random and daily towns, but there is to a browser's storage. The tour's
 // sheets don't count toward this.
 pub const most_sheets = 100
 
-// While a trial is open, `before_trial` has the marks that Drop brings back.
+// One town's work and its count of hints. Work's fields are spelled out, since that's the form in
+// which players have saved them.
 pub data Sheet { marks: Marks = Marks {}, hints_given: Size = 0, before_trial: Marks? = none }
+
+pub fn Sheet.new(work: Work, hints_given: Size) -> Sheet {
+  Sheet { marks: work.marks, hints_given, before_trial: work.before_trial }
+}
+
+pub fn Sheet.work(self) -> Work { Work { marks: @marks, before_trial: @before_trial } }
 
 // `sheets` has the towns that were played most recently, oldest first. `lit` has every town that
 // has ever been solved.
@@ -88,8 +95,7 @@ proof fn count_without(slugs: [Text], gone: Str) {
 
 // What's saved may have been changed by hand, so this keeps only the marks that suit the town.
 pub fn Notebook.sheet_for(self, slug: Str, town: Town) -> Sheet {
-  claim result.marks.dials.get(town.known) == town.known_position
-  claim is_proper_trial(result.before_trial, town, result.marks)
+  claim result.work().is_proper_for(town)
 
   spec saved = @sheets.get(slug) else Sheet {}
   claim result.hints_given == saved.hints_given
@@ -170,6 +176,5 @@ fn Notebook.unfinished_place(self, slug: Str) -> Place? {
 
   // Another spelling, such as "city-07", would open the town without this sheet.
   if place is :tour(_) or place.slug() != slug { return none }
-  is_begun = sheet.marks.are_begun() or (sheet.before_trial?.are_begun() else false)
-  if is_begun and not @lit.has(slug) { place } else { none }
+  if sheet.work().is_begun() and not @lit.has(slug) { place } else { none }
 }

@@ -5,28 +5,24 @@ import ./block_hints { block_hint }
 import ./fairness { is_fair }
 import ./hints { Hint, corrects, next_hint }
 import ./marks { Marks }
-import ./moves { Move, is_proper_trial, pencil_in }
+import ./moves { Move, pencil_in }
 import ./notebook { Notebook, Sheet }
 import ./places { Place }
 import ./town { Town }
+import ./work { Work }
 
-// Marks go into the history together with their town, so what Undo brings back meets these claims.
+// Work goes into the history together with its town, so what Undo brings back meets these claims.
 pub type Board {
   pub readonly place: Place,
   pub readonly town: Frozen<Town>,
-  pub readonly marks: Marks,
-  pub readonly before_trial: Marks?,  // What Drop brings back, while a trial is open.
+  pub readonly work: Work,
 }
   claim is_fair(@town.value)
-  claim @marks.dials.get(@town.known) == @town.known_position
-  claim is_proper_trial(@before_trial, @town.value, @marks)
+  claim @work.is_proper_for(@town.value)
   // A lit town can't be edited, so it must have nothing left to correct.
-  claim if @town.is_solved_by(@marks.dials) {
-    every wire in @town.wires { not @marks.is_faulty(wire) }
+  claim if @town.is_solved_by(@work.marks.dials) {
+    every wire in @town.wires { not @work.marks.is_faulty(wire) }
   }
-
-// All that a move can change.
-spec fn Board.work(self) -> (Marks, Marks?) { (@marks, @before_trial) }
 
 pub type Session {
   pub readonly board: Board,
@@ -36,9 +32,11 @@ pub type Session {
   pub readonly began_as_correction: Bool = false,
   history: History<Board> = History<Board>.new(),
 }
-  claim if @hint is some(hint) { hint.is_sound_for(@board.town.value, @board.marks) }
+  claim if @hint is some(hint) { hint.is_sound_for(@board.town.value, @board.work.marks) }
   // Only a supposition that's being tried may say what's on the map already.
-  claim if @hint is some(hint) and hint.deduction.is_shown_by(@board.marks) { @is_trying_hint() }
+  claim if @hint is some(hint) and hint.deduction.is_shown_by(@board.work.marks) {
+    @is_trying_hint()
+  }
   claim @history.max_steps > 0  // So a move can always be undone.
 
 pub fn Session.open(place: Place, notebook: Notebook) -> Session {
@@ -47,13 +45,12 @@ pub fn Session.open(place: Place, notebook: Notebook) -> Session {
   claim not result.can_undo() and not result.can_redo()
 
   town = place.town()
-  Sheet { marks, hints_given, before_trial } = notebook.sheet_for(place.slug(), town)
-  Session { board: Board { place, town: Frozen.of(town), marks, before_trial }, hints_given }
+  sheet = notebook.sheet_for(place.slug(), town)
+  board = Board { place, town: Frozen.of(town), work: sheet.work() }
+  Session { board, hints_given: sheet.hints_given }
 }
 
-pub fn Session.sheet(self) -> Sheet {
-  Sheet { marks: @board.marks, hints_given: @hints_given, before_trial: @board.before_trial }
-}
+pub fn Session.sheet(self) -> Sheet { Sheet(@board.work, @hints_given) }
 
 pub fn Session.can_undo(self) -> Bool { @history.can_undo() }
 
@@ -61,22 +58,22 @@ pub fn Session.can_redo(self) -> Bool { @history.can_redo() }
 
 // Whether a supposition is on show while a trial is open.
 fn Session.is_trying_hint(self) -> Bool {
-  @board.before_trial is not none and @hint is some(hint) and hint.is_supposition()
+  @board.work.is_in_trial() and @hint is some(hint) and hint.is_supposition()
 }
 
 // Whether the hint on show says that a mark is off. Trying a supposition means marking its
 // opposite, which is no mistake.
 pub fn Session.is_correcting(self) -> Bool {
   claim if result {
-    @hint is some(hint) and corrects(hint.deduction, @board.marks)
+    @hint is some(hint) and corrects(hint.deduction, @board.work.marks)
   }
 
   claim if @hint is some(hint) and not @is_trying_hint() {
-    result == corrects(hint.deduction, @board.marks)
+    result == corrects(hint.deduction, @board.work.marks)
   }
 
   hint = @hint else return false
-  corrects(hint.deduction, @board.marks) and (@began_as_correction or not @is_trying_hint())
+  corrects(hint.deduction, @board.work.marks) and (@began_as_correction or not @is_trying_hint())
 }
 
 // The hint that's left once the board has changed. Only a supposition that was being tried stays,
@@ -84,21 +81,17 @@ pub fn Session.is_correcting(self) -> Bool {
 spec fn hint_after(before: Session, board: Board) -> Hint? {
   hint = try before.hint
   stays = before.is_trying_hint()
-    and hint.basis.are_shown_by(board.marks)
-    and not board.town.is_solved_by(board.marks.dials)
-    and (board.before_trial is not none or not hint.deduction.is_shown_by(board.marks))
+    and hint.basis.are_shown_by(board.work.marks)
+    and not board.town.is_solved_by(board.work.marks.dials)
+    and (board.work.is_in_trial() or not hint.deduction.is_shown_by(board.work.marks))
   if stays { hint } else { none }
 }
 
 // This and the next five public methods return whether there's anything to save.
 pub fn Session.play(edit self, move: Move) -> Bool {
-  claim @board.work() == work_after(move, old @board)
-  claim result == (@board.work() != old @board.work())
-  claim identical(@board, Board {
-    ..old @board,
-    marks: @board.marks,
-    before_trial: @board.before_trial,
-  })
+  claim @board.work == work_after(move, old @board)
+  claim result == (@board.work != old @board.work)
+  claim identical(@board, Board { ..old @board, work: @board.work })
 
   claim @hint == match move {
     _ if not result => old @hint
@@ -110,10 +103,10 @@ pub fn Session.play(edit self, move: Move) -> Bool {
   // Not even starting over or Drop resets the count of hints.
   claim @hints_given == old @hints_given
 
-  (marks, before_trial) = work_after(move, @board)
-  if marks == @board.marks and before_trial == @board.before_trial { return false }
+  work = work_after(move, @board)
+  if work == @board.work { return false }
   @history.record(@board)
-  board = Board { ..@board, marks, before_trial }
+  board = Board { ..@board, work }
   if move is :start_over { @hint = none }
 
   // A player may open a trial in order to try out the hint.
@@ -132,18 +125,20 @@ fn Session.change_to(edit self, take board: Board) {
   claim identical(self, Session { ..old self, board, hint: hint_after(old self, board) })
 
   if @hint is some(hint) {
-    is_spent = board.town.is_solved_by(board.marks.dials)
-      or (board.before_trial is none and hint.deduction.is_shown_by(board.marks))
-    if is_spent or not @is_trying_hint() or not hint.has_its_basis_in(board.marks) { @hint = none }
+    is_spent = board.town.is_solved_by(board.work.marks.dials)
+      or (not board.work.is_in_trial() and hint.deduction.is_shown_by(board.work.marks))
+    if is_spent or not @is_trying_hint() or not hint.has_its_basis_in(board.work.marks) {
+      @hint = none
+    }
   }
 
   @board = board
 }
 
-fn work_after(move: Move, board: Board) -> (Marks, Marks?) {
-  var marks = board.marks, before_trial = board.before_trial
-  move.make(board.town.value, edit marks, edit before_trial)
-  (marks, before_trial)
+fn work_after(move: Move, board: Board) -> Work {
+  var work = board.work
+  move.make(board.town.value, edit work)
+  work
 }
 
 pub fn Session.undo(edit self) -> Bool {
@@ -170,7 +165,7 @@ pub fn Session.redo(edit self) -> Bool {
 pub fn Session.follow_hint(edit self) -> Bool {
   claim @hint is none and @hints_given == old @hints_given
   claim if old @hint is some(hint) {
-    @board.work() == work_after(pencil_in(hint.deduction), old @board)
+    @board.work == work_after(pencil_in(hint.deduction), old @board)
   }
 
   hint = @hint.take() else return false
@@ -179,16 +174,19 @@ pub fn Session.follow_hint(edit self) -> Bool {
 
 pub fn Session.ask_for_hint(edit self) -> Bool {
   claim identical(@board, old @board)
-  claim if next_hint(@board.town.value, @board.marks) is some(next) { result and @hint == next }
+  claim if next_hint(@board.town.value, @board.work.marks) is some(next) {
+    result and @hint == next
+  }
+
   claim @hints_given == count_after(old self, @hint)
 
-  @show(next_hint(@board.town.value, @board.marks) else return false)
+  @show(next_hint(@board.town.value, @board.work.marks) else return false)
   true
 }
 
 pub fn Session.ask_about_block(edit self, index: Size) -> Bool {
   claim identical(@board, old @board)
-  claim if block_hint(index, @board.town.value, @board.marks) is some(found) {
+  claim if block_hint(index, @board.town.value, @board.work.marks) is some(found) {
     result and @hint == found
   } else {
     not result and identical(self, old self)
@@ -196,7 +194,7 @@ pub fn Session.ask_about_block(edit self, index: Size) -> Bool {
 
   claim @hints_given == count_after(old self, @hint)
 
-  @show(block_hint(index, @board.town.value, @board.marks) else return false)
+  @show(block_hint(index, @board.town.value, @board.work.marks) else return false)
   true
 }
 
@@ -206,12 +204,12 @@ spec fn count_after(before: Session, shown: Hint?) -> Int {
 }
 
 fn Session.show(edit self, hint: Hint) {
-  proved require hint.is_good_for(@board.town.value, @board.marks)
+  proved require hint.is_good_for(@board.town.value, @board.work.marks)
 
   // A saved count may be as high as a count can go.
   if @hint?.deduction != hint.deduction {
     @hints_given = Size.of(@hints_given + 1) else @hints_given
-    @began_as_correction = corrects(hint.deduction, @board.marks)
+    @began_as_correction = corrects(hint.deduction, @board.work.marks)
   }
 
   @hint = hint
@@ -222,25 +220,20 @@ fn Session.show(edit self, hint: Hint) {
 pub fn Session.catch_up(edit self, notebook: Notebook) {
   spec slug = old @board.place.slug()
   claim if notebook.sheets.has(slug) { @sheet() == notebook.sheet_for(slug, @board.town.value) }
-  claim identical(@board, Board {
-    ..old @board,
-    marks: @board.marks,
-    before_trial: @board.before_trial,
-  })
+  claim identical(@board, Board { ..old @board, work: @board.work })
 
   // A tab loses its marks, its hint or its Undo only to another's moves in its town.
   claim identical(self, Session { ..old self, hints_given: @hints_given })
-    or (notebook.sheets.has(slug) and @board.work() != old @board.work())
+    or (notebook.sheets.has(slug) and @board.work != old @board.work)
 
   // Otherwise Undo would erase what the other tab did.
-  claim if @board.work() != old @board.work() { not @can_undo() and not @can_redo() }
+  claim if @board.work != old @board.work { not @can_undo() and not @can_redo() }
 
   if not notebook.sheets.has(@board.place.slug()) { return }
-  Sheet { marks, hints_given, before_trial } =
-    notebook.sheet_for(@board.place.slug(), @board.town.value)
-  @hints_given = hints_given
-  if marks != @board.marks or before_trial != @board.before_trial {
-    self = Session { board: Board { ..@board, marks, before_trial }, hints_given }
+  sheet = notebook.sheet_for(@board.place.slug(), @board.town.value)
+  @hints_given = sheet.hints_given
+  if sheet.work() != @board.work {
+    self = Session { board: Board { ..@board, work: sheet.work() }, hints_given: @hints_given }
   }
 }
 
@@ -261,20 +254,20 @@ fn played_undone_and_redone(take session: Session, move: Move) -> (Board, Board,
 
 // Whatever moves and hints come during a trial, Drop brings back the marks that it opened with.
 pub proof fn drop_brings_back_the_marks(before: Session, actions: [TrialAction]) {
-  require before.board.before_trial is none
-  claim if dropped_after(before, actions) is some(marks) { marks == before.board.marks }
+  require not before.board.work.is_in_trial()
+  claim if dropped_after(before, actions) is some(marks) { marks == before.board.work.marks }
 }
 
 type TrialAction = move(Move) | hint | hint_here(index: Size) | follow_hint
 
 // There's no result if the trial ends, or can't be opened.
 fn dropped_after(take session: Session, actions: [TrialAction]) -> Marks? {
-  require session.board.before_trial is none
-  claim if result is some(marks) { marks == old session.board.marks }
+  require not session.board.work.is_in_trial()
+  claim if result is some(marks) { marks == old session.board.work.marks }
 
   if not session.play(:suppose) { return none }
   for action in actions {
-    invariant session.board.before_trial == some(old session.board.marks)
+    invariant session.board.work.before_trial == some(old session.board.work.marks)
 
     _ = match action {
       :move(move) => session.play(move)
@@ -283,9 +276,9 @@ fn dropped_after(take session: Session, actions: [TrialAction]) -> Marks? {
       :follow_hint => session.follow_hint()
     }
 
-    if session.board.before_trial is none { return none }
+    if not session.board.work.is_in_trial() { return none }
   }
 
   _ = session.play(:drop)
-  session.board.marks
+  session.board.work.marks
 }

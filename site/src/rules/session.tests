@@ -49,7 +49,7 @@ fn play_both(action: Action, now: Model, edit session: Session, edit rng: random
     :keep => Model { marks: now.marks, opened_with: none }
     :drop => Model { marks: now.opened_with else now.marks, opened_with: none }
     :light => Model { marks: Marks { dials: answer }, opened_with: none }
-    else => Model { marks: session.board.marks, opened_with: now.opened_with }
+    else => Model { marks: session.board.work.marks, opened_with: now.opened_with }
   }
 }
 
@@ -61,7 +61,8 @@ fn reloaded(session: Session) -> Session {
 
 test "trials agree with a plain model, through moves, Undo, Redo, hints and reloads" (seed: Int) {
   var rng = random.new(seed), session = Session.open(:tour(:first_light), Notebook {})
-  var timeline: List<Model> = [Model { marks: session.board.marks, opened_with: none }], now = 0
+  var timeline: List<Model> = [Model { marks: session.board.work.marks, opened_with: none }]
+  var now = 0
   common: List<Action> = [:mark, :mark, :mark, :mark, :suppose, :drop, :undo, :undo, :redo]
   actions = common + common + Action.all
   for _ in 0..100 {
@@ -78,7 +79,7 @@ test "trials agree with a plain model, through moves, Undo, Redo, hints and relo
       }
     }
 
-    expect Model { marks: session.board.marks, opened_with: session.board.before_trial }
+    expect Model { marks: session.board.work.marks, opened_with: session.board.work.before_trial }
       == timeline[now]
     expect session.can_undo() == (now > 0) and session.can_redo() == (now < timeline.size - 1)
   }
@@ -106,7 +107,7 @@ test "however a supposition is tried, it says no more is off than it did, and is
   _ = session.play(:set_dials(stall.map((junction, position) => Landing { junction, position })))
   expect session.ask_for_hint() and session.play(:suppose)
   given = copy session.hint
-  while session.board.before_trial is not none and session.board.marks.dials.get(at("C1")) == 6 {
+  while session.board.work.is_in_trial() and session.board.work.marks.dials.get(at("C1")) == 6 {
     expect session.hint == given and not session.is_correcting() and session.hints_given == 1
     _ = match rng.below(6) {
       0 => session.undo()
@@ -115,8 +116,8 @@ test "however a supposition is tried, it says no more is off than it did, and is
     }
   }
 
-  step = session.board.marks.shown_step(wire_between(town, "C1", "C2"))
-  stays = session.board.marks.dials.get(at("C1")) == 6 and step != 2
+  step = session.board.work.marks.shown_step(wire_between(town, "C1", "C2"))
+  stays = session.board.work.marks.dials.get(at("C1")) == 6 and step != 2
   expect session.hint == if stays { given } else { none }
   expect session.is_correcting() == (stays and step == -2)
 }
