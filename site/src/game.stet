@@ -8,7 +8,7 @@ import ./rules/moves { Move, meter_click }
 import ./rules/notebook { Notebook }
 import ./rules/phase { Position }
 import ./rules/places { Place }
-import ./rules/session { Session }
+import ./rules/session { HistoryStep, Session }
 import ./rules/town { Town, Wire }
 import ./rules/work { Work }
 
@@ -35,7 +35,7 @@ pub live place = @current.board.place
 pub live town = @current.board.town.value
 pub live work = @current.board.work
 pub live marks = @work.marks
-pub live hint = @current.hint
+pub live hint = @current.hint()
 pub live card = @hint.map(hint => Card { hint, is_correction: @current.is_correcting() })
 pub live hints_given = @current.hints_given
 pub live is_lit = @town.is_solved_by(@marks.dials)
@@ -51,10 +51,7 @@ pub var is_marking_maybes = false
 // The longest card that pressing a meter could bring or take away. The page keeps room for it, or
 // the map would move between a meter's two presses.
 pub live card_to_fit = match @card {
-  some(shown) => Card {
-    ..shown,
-    is_correction: shown.is_correction or @current.began_as_correction,
-  }
+  some(shown) => Card { ..shown, is_correction: @current.may_correct() }
   none => @closed_by_meter
 }
 
@@ -125,12 +122,8 @@ pub fn choose(junction: Junction, position: Position) {
   }
 }
 
-pub fn undo_move() {
-  if @current.undo() { save() }
-}
-
-pub fn redo_move() {
-  if @current.redo() { save() }
+pub fn step_history(step: HistoryStep) {
+  if @current.step_history(step) { save() }
 }
 
 pub fn ask_for_hint() {

@@ -83,8 +83,8 @@ fn perform(action: Action) {
     :suppose => game.play(:suppose)
     :keep => game.play(:keep)
     :drop => game.play(:drop)
-    :undo => game.undo_move()
-    :redo => game.redo_move()
+    :undo => game.step_history(:undo)
+    :redo => game.step_history(:redo)
   }
 }
 

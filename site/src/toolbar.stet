@@ -18,7 +18,7 @@ pub view Toolbar() {
       aria-label="Undo"
       data-tip="Undo"
       disabled={not game.can_undo}
-      on.click={game.undo_move()}
+      on.click={game.step_history(:undo)}
     >
       <Icon name={icons.undo_2}/>
     </button>
@@ -27,7 +27,7 @@ pub view Toolbar() {
       aria-label="Redo"
       data-tip="Redo"
       disabled={not game.can_redo}
-      on.click={game.redo_move()}
+      on.click={game.step_history(:redo)}
     >
       <Icon name={icons.redo_2}/>
     </button>

@@ -8,6 +8,7 @@ import ./marks { Marks }
 import ./moves { Move, pencil_in }
 import ./notebook { Notebook, Sheet }
 import ./places { Place }
+import ./shown_hint { Cause, ShownHint }
 import ./town { Town }
 import ./work { Work }
 
@@ -26,18 +27,23 @@ pub type Board {
 
 pub type Session {
   pub readonly board: Board,
-  pub readonly hint: Hint? = none,
   pub readonly hints_given: Size,
-  // Whether the hint corrected a mark when it was given, or when a trial last opened under it.
-  pub readonly began_as_correction: Bool = false,
+  shown: ShownHint? = none,
   history: History<Board> = History<Board>.new(),
 }
-  claim if @hint is some(hint) { hint.is_sound_for(@board.town.value, @board.work.marks) }
+  claim if @shown is some(shown) {
+    shown.hint.is_sound_for(@board.town.value, @board.work.marks)
+  }
   // Only a supposition that's being tried may say what's on the map already.
-  claim if @hint is some(hint) and hint.deduction.is_shown_by(@board.work.marks) {
-    @is_trying_hint()
+  claim if @shown is some(shown) and shown.hint.deduction.is_shown_by(@board.work.marks) {
+    @board.work.is_in_trial() and shown.hint.is_supposition()
   }
   claim @history.max_steps > 0  // So a move can always be undone.
+
+// Whether a player's action has left anything to save.
+pub type NeedsSaving = Bool
+
+pub type HistoryStep = undo | redo
 
 pub fn Session.open(place: Place, notebook: Notebook) -> Session {
   claim result.board.place == place and result.board.town.value == place.town()
@@ -56,30 +62,35 @@ pub fn Session.can_undo(self) -> Bool { @history.can_undo() }
 
 pub fn Session.can_redo(self) -> Bool { @history.can_redo() }
 
-// Whether a supposition is on show while a trial is open.
-fn Session.is_trying_hint(self) -> Bool {
-  @board.work.is_in_trial() and @hint is some(hint) and hint.is_supposition()
-}
+pub fn Session.hint(self) -> Hint? { @shown?.hint }
 
-// Whether the hint on show says that a mark is off. Trying a supposition means marking its
-// opposite, which is no mistake.
+// Whether the hint on show says that a mark is off.
 pub fn Session.is_correcting(self) -> Bool {
   claim if result {
-    @hint is some(hint) and corrects(hint.deduction, @board.work.marks)
+    @hint() is some(hint) and corrects(hint.deduction, @board.work.marks)
   }
 
-  claim if @hint is some(hint) and not @is_trying_hint() {
+  claim if @hint() is some(hint) and not @is_trying_hint() {
     result == corrects(hint.deduction, @board.work.marks)
   }
 
-  hint = @hint else return false
-  corrects(hint.deduction, @board.work.marks) and (@began_as_correction or not @is_trying_hint())
+  @shown is some(shown) and shown.is_correcting(@board.work)
+}
+
+// Whether it says so now, or may again once its meter is pressed.
+pub fn Session.may_correct(self) -> Bool {
+  @shown is some(shown) and shown.may_correct(@board.work)
+}
+
+// Whether a supposition is on show while a trial is open.
+spec fn Session.is_trying_hint(self) -> Bool {
+  @board.work.is_in_trial() and @hint() is some(hint) and hint.is_supposition()
 }
 
 // The hint that's left once the board has changed. Only a supposition that was being tried stays,
 // for as long as it has its marks, an unlit town, and either a trial or something new to say.
 spec fn hint_after(before: Session, board: Board) -> Hint? {
-  hint = try before.hint
+  hint = try before.hint()
   stays = before.is_trying_hint()
     and hint.basis.are_shown_by(board.work.marks)
     and not board.town.is_solved_by(board.work.marks.dials)
@@ -87,16 +98,14 @@ spec fn hint_after(before: Session, board: Board) -> Hint? {
   if stays { hint } else { none }
 }
 
-// This and the next five public methods return whether there's anything to save.
-pub fn Session.play(edit self, move: Move) -> Bool {
+pub fn Session.play(edit self, move: Move) -> NeedsSaving {
   claim @board.work == work_after(move, old @board)
   claim result == (@board.work != old @board.work)
   claim identical(@board, Board { ..old @board, work: @board.work })
-
-  claim @hint == match move {
-    _ if not result => old @hint
+  claim @hint() == match move {
+    _ if not result => old @hint()
     :start_over => none
-    :suppose | :keep if not old @is_trying_hint() => old @hint
+    :suppose | :keep if not old @is_trying_hint() => old @hint()
     else => hint_after(old self, @board)
   }
 
@@ -106,33 +115,8 @@ pub fn Session.play(edit self, move: Move) -> Bool {
   work = work_after(move, @board)
   if work == @board.work { return false }
   @history.record(@board)
-  board = Board { ..@board, work }
-  if move is :start_over { @hint = none }
-
-  // A player may open a trial in order to try out the hint.
-  if move is :suppose | :keep and not @is_trying_hint() {
-    @began_as_correction = @is_correcting()
-    @board = board
-  } else {
-    @change_to(board)
-  }
-
+  @change_to(Board { ..@board, work }, :move(move))
   true
-}
-
-fn Session.change_to(edit self, take board: Board) {
-  require board.town == @board.town  // The history has no other town's boards.
-  claim identical(self, Session { ..old self, board, hint: hint_after(old self, board) })
-
-  if @hint is some(hint) {
-    is_spent = board.town.is_solved_by(board.work.marks.dials)
-      or (not board.work.is_in_trial() and hint.deduction.is_shown_by(board.work.marks))
-    if is_spent or not @is_trying_hint() or not hint.has_its_basis_in(board.work.marks) {
-      @hint = none
-    }
-  }
-
-  @board = board
 }
 
 fn work_after(move: Move, board: Board) -> Work {
@@ -141,58 +125,68 @@ fn work_after(move: Move, board: Board) -> Work {
   work
 }
 
-pub fn Session.undo(edit self) -> Bool {
-  claim result == old @can_undo() and @hints_given == old @hints_given
-  claim @hint == if result { hint_after(old self, @board) } else { old @hint }
+pub fn Session.step_history(edit self, step: HistoryStep) -> NeedsSaving {
+  claim result == if step == :undo { old @can_undo() } else { old @can_redo() }
+  claim @hint() == if result { hint_after(old self, @board) } else { old @hint() }
+  claim @hints_given == old @hints_given
 
   var board = @board
-  if not @history.undo(edit board) { return false }
-  @change_to(board)
-  true
+  has_stepped = match step {
+    :undo => @history.undo(edit board)
+    :redo => @history.redo(edit board)
+  }
+
+  if has_stepped { @change_to(board, :undo_or_redo) }
+  has_stepped
 }
 
-pub fn Session.redo(edit self) -> Bool {
-  claim result == old @can_redo() and @hints_given == old @hints_given
-  claim @hint == if result { hint_after(old self, @board) } else { old @hint }
+fn Session.change_to(edit self, take board: Board, cause: Cause) {
+  require board.town == @board.town  // The history has no other town's boards.
+  proved require if cause is :move(:suppose | :keep) {
+    identical(board.work.marks, @board.work.marks)
+  }
 
-  var board = @board
-  if not @history.redo(edit board) { return false }
-  @change_to(board)
-  true
+  claim identical(self, Session { ..old self, board, shown: @shown })
+
+  // A hint that stays is just as it was, unless Suppose or Keep has begun it afresh.
+  claim cause is :move(:suppose | :keep) or @shown is none or identical(@shown, old @shown)
+
+  @shown = @shown?.left_by(cause, @board.work, board.work, board.town.value)
+  @board = board
 }
 
 // The hint goes even if there's nothing left to mark, as there may not be in a trial.
-pub fn Session.follow_hint(edit self) -> Bool {
-  claim @hint is none and @hints_given == old @hints_given
-  claim if old @hint is some(hint) {
+pub fn Session.follow_hint(edit self) -> NeedsSaving {
+  claim @hint() is none and @hints_given == old @hints_given
+  claim if old @hint() is some(hint) {
     @board.work == work_after(pencil_in(hint.deduction), old @board)
   }
 
-  hint = @hint.take() else return false
+  hint = @shown.take()?.hint else return false
   @play(pencil_in(hint.deduction))
 }
 
-pub fn Session.ask_for_hint(edit self) -> Bool {
+pub fn Session.ask_for_hint(edit self) -> NeedsSaving {
   claim identical(@board, old @board)
   claim if next_hint(@board.town.value, @board.work.marks) is some(next) {
-    result and @hint == next
+    result and @hint() == next
   }
 
-  claim @hints_given == count_after(old self, @hint)
+  claim @hints_given == count_after(old self, @hint())
 
   @show(next_hint(@board.town.value, @board.work.marks) else return false)
   true
 }
 
-pub fn Session.ask_about_block(edit self, index: Size) -> Bool {
+pub fn Session.ask_about_block(edit self, index: Size) -> NeedsSaving {
   claim identical(@board, old @board)
   claim if block_hint(index, @board.town.value, @board.work.marks) is some(found) {
-    result and @hint == found
+    result and @hint() == found
   } else {
     not result and identical(self, old self)
   }
 
-  claim @hints_given == count_after(old self, @hint)
+  claim @hints_given == count_after(old self, @hint())
 
   @show(block_hint(index, @board.town.value, @board.work.marks) else return false)
   true
@@ -200,19 +194,20 @@ pub fn Session.ask_about_block(edit self, index: Size) -> Bool {
 
 // Asking again for the hint that's on show doesn't count.
 spec fn count_after(before: Session, shown: Hint?) -> Int {
-  min(before.hints_given + Int(shown?.deduction != before.hint?.deduction), 1 << 56)
+  min(before.hints_given + Int(shown?.deduction != before.hint()?.deduction), 1 << 56)
 }
 
 fn Session.show(edit self, hint: Hint) {
   proved require hint.is_good_for(@board.town.value, @board.work.marks)
 
-  // A saved count may be as high as a count can go.
-  if @hint?.deduction != hint.deduction {
-    @hints_given = Size.of(@hints_given + 1) else @hints_given
-    @began_as_correction = corrects(hint.deduction, @board.work.marks)
-  }
+  if @shown is some(shown) and shown.hint.deduction == hint.deduction {
+    @shown = shown.given_again(hint)
+  } else {
+    @shown = ShownHint(hint, @board.work)
 
-  @hint = hint
+    // A saved count may be as high as a count can go.
+    @hints_given = Size.of(@hints_given + 1) else @hints_given
+  }
 }
 
 // Takes up what another tab has saved. If this town's sheet has made way for newer ones, the game
@@ -246,9 +241,9 @@ pub proof fn a_move_is_undone_and_redone(before: Session, move: Move) {
 fn played_undone_and_redone(take session: Session, move: Move) -> (Board, Board, Board)? {
   if not session.play(move) { return none }
   played = session.board
-  _ = session.undo()
+  _ = session.step_history(:undo)
   undone = session.board
-  _ = session.redo()
+  _ = session.step_history(:redo)
   (played, undone, session.board)
 }
 

@@ -68,8 +68,8 @@ test "trials agree with a plain model, through moves, Undo, Redo, hints and relo
   for _ in 0..100 {
     action = actions[rng.below(actions.size)]
     match action {
-      :undo => if session.undo() { now -= 1 }
-      :redo => if session.redo() { now += 1 }
+      :undo => if session.step_history(:undo) { now -= 1 }
+      :redo => if session.step_history(:redo) { now += 1 }
       :hint => _ = session.ask_for_hint()
       :hint_here => _ = session.ask_about_block(rng.below(2))
       :reload => (session, timeline, now) = (reloaded(session), [timeline[now]], 0)
@@ -106,18 +106,18 @@ test "however a supposition is tried, it says no more is off than it did, and is
   (town, stall) = (copy session.board.town.value, dials_of(crossed_stall))
   _ = session.play(:set_dials(stall.map((junction, position) => Landing { junction, position })))
   expect session.ask_for_hint() and session.play(:suppose)
-  given = copy session.hint
+  given = copy session.hint()
   while session.board.work.is_in_trial() and session.board.work.marks.dials.get(at("C1")) == 6 {
-    expect session.hint == given and not session.is_correcting() and session.hints_given == 1
+    expect session.hint() == given and not session.is_correcting() and session.hints_given == 1
     _ = match rng.below(6) {
-      0 => session.undo()
-      1 => session.redo()
+      0 => session.step_history(:undo)
+      1 => session.step_history(:redo)
       else => session.play(random_try(town, edit rng))
     }
   }
 
   step = session.board.work.marks.shown_step(wire_between(town, "C1", "C2"))
   stays = session.board.work.marks.dials.get(at("C1")) == 6 and step != 2
-  expect session.hint == if stays { given } else { none }
+  expect session.hint() == if stays { given } else { none }
   expect session.is_correcting() == (stays and step == -2)
 }
