@@ -2,7 +2,9 @@
 import widgets/shortcuts { Command, Listener }
 import ./focus
 import ./game
+import ./hinting
 import ./rules/grid { Junction }
+import ./selection
 
 table Direction | columns: Int | rows: Int {
   left          | -1           | 0
@@ -60,11 +62,11 @@ fn all_commands() -> List<Command<Action>> {
 pub fn press(event: KeyEvent) {
   action = @listener.press(event, commands) else return
   if event.repeat and action is not :move(_) | :undo | :redo { return }
-  if action is :hint_here and (game.selection is :dial(_) or game.is_lit) { return }
+  if action is :hint_here and (selection.current is :dial(_) or game.is_lit) { return }
 
   // A right click or a screen reader gives a dial the focus without selecting it.
-  if game.selection is :dial(_) and focus.dial_in(game.town) is some(focused) {
-    game.select(:dial(focused))
+  if selection.current is :dial(_) and focus.dial_in(game.town) is some(focused) {
+    selection.select(:dial(focused))
   }
 
   perform(action)
@@ -73,13 +75,15 @@ pub fn press(event: KeyEvent) {
 fn perform(action: Action) {
   match action {
     :move(direction) => move_cursor(direction)
-    :point(direction) => if game.selection is :dial(junction) { point_meter(junction, direction) }
-    :set(hour) => if game.selection is :dial(junction) { game.choose(junction, hour % 12) }
-    :erase => if game.selection is :dial(junction) { game.play(:erase_dial(junction)) }
-    :maybe => game.toggle_maybes()
+    :point(direction) => if selection.current is :dial(junction) {
+      point_meter(junction, direction)
+    }
+    :set(hour) => if selection.current is :dial(junction) { selection.choose(junction, hour % 12) }
+    :erase => if selection.current is :dial(junction) { game.play(:erase_dial(junction)) }
+    :maybe => selection.toggle_maybes()
     :next_block => open_next_block()
-    :hint => game.ask_for_hint()
-    :hint_here => game.ask_about_open_block()
+    :hint => hinting.ask()
+    :hint_here => hinting.ask_about_open_block()
     :suppose => game.play(:suppose)
     :keep => game.play(:keep)
     :drop => game.play(:drop)
@@ -93,9 +97,9 @@ fn neighbor(junction: Junction, direction: Direction) -> Junction {
 }
 
 fn move_cursor(direction: Direction) {
-  next = neighbor(game.cursor, direction)
-  game.select(:dial(if game.town.has(next) { next } else { game.cursor }))
-  focus.move_to(game.cursor)
+  next = neighbor(selection.cursor, direction)
+  selection.select(:dial(if game.town.has(next) { next } else { selection.cursor }))
+  focus.move_to(selection.cursor)
 }
 
 fn point_meter(junction: Junction, direction: Direction) {
@@ -107,9 +111,9 @@ fn point_meter(junction: Junction, direction: Direction) {
 fn open_next_block() {
   beside = List
     .filled_by(game.town.blocks.size, index => index)
-    .filter(index => game.town.blocks[index].touches(game.cursor))
-  current = beside.find_where(index => game.selection == :block(index)) else -1
-  game.select(:block(beside[(current + 1) % beside.size]))
+    .filter(index => game.town.blocks[index].touches(selection.cursor))
+  current = beside.find_where(index => selection.current == :block(index)) else -1
+  selection.select(:block(beside[(current + 1) % beside.size]))
 }
 
 pub view KeyList() {

@@ -1,6 +1,7 @@
 import icons { Icon }
 import widgets/dialog
 import ./game
+import ./hinting
 
 action ask_to_start_over() {
   skip if running
@@ -32,7 +33,7 @@ pub view Toolbar() {
       <Icon name={icons.redo_2}/>
     </button>
     <button disabled={game.is_untouched} on.click={ask_to_start_over()}>"Start over"</button>
-    <button class="ask" disabled={game.is_lit} on.click={game.ask_for_hint()}>
+    <button class="ask" disabled={game.is_lit} on.click={hinting.ask()}>
       <Icon name={icons.flashlight}/>"Hint"
     </button>
   </div>

@@ -5,17 +5,24 @@ import time
 import widgets/toasts
 import ./game
 import ./rules/places { HardScale, Place, Scale, Stop, seed_count }
+import ./selection
 
 task follow_address {
   restart on router.query("town")
 
   slug = router.query("town")
-  if Place.from_slug(slug else "") is some(place) { return game.open(place) }
+  if Place.from_slug(slug else "") is some(place) { return arrive_at(place) }
   if slug is not none {
     toasts.show("That link names no town, so here's {game.place.title()}.")
   }
 
   router.replace("?town={game.place.slug()}")
+}
+
+fn arrive_at(place: Place) {
+  if place == game.place { return }
+  game.open(place)
+  selection.reset()
 }
 
 pub fn go_to(place: Place) {

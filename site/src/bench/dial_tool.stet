@@ -5,6 +5,7 @@ import ../map/geometry { on_dial, ticks }
 import ../rules/grid { Junction }
 import ../rules/phase { Position, advance, distance, numeral }
 import ../rules/town { Wire }
+import ../selection
 
 const face_ticks = ticks(25.0, 28.0)
 
@@ -17,7 +18,7 @@ pub view DialTool(junction: Junction) {
     <p>
       if @is_known {
         "This one is known, and can't be turned."
-      } else if game.is_marking_maybes {
+      } else if selection.is_marking_maybes {
         "Mark each position that it might be at."
       } else {
         "Choose its position."
@@ -45,7 +46,7 @@ pub view DialTool(junction: Junction) {
     </ul>
     if not @is_known {
       <div class="actions">
-        <button aria-pressed={game.is_marking_maybes} on.click={game.toggle_maybes()}>
+        <button aria-pressed={selection.is_marking_maybes} on.click={selection.toggle_maybes()}>
           <Icon name={icons.pencil}/>"Maybe"
         </button>
         <button disabled={@is_blank} on.click={game.play(:erase_dial(junction))}>
@@ -72,7 +73,7 @@ view Numeral(junction: Junction, position: Position) {
     disabled={junction == game.town.known}
     style.left="{50.0 + @center.x}%"
     style.top="{50.0 + @center.y}%"
-    on.click={game.choose(junction, position)}
+    on.click={selection.choose(junction, position)}
   >
     {numeral(position)}
   </button>

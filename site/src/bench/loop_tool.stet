@@ -1,6 +1,7 @@
 // One block's loop, laid out as a sum whose signs the player chooses.
 import icons { Icon }
 import ../game
+import ../hinting
 import ../rules/phase { Step, full_turn, numeral }
 import ../rules/town { Block }
 import ../rules/walk { Landing, Leg, Outcome, Walk, outcome }
@@ -17,13 +18,13 @@ pub view LoopTool(block: Block) {
 
   <div class="title" data-room-for={no_hint}>
     <hgroup><h2>"Block {block.lot.name()}"</h2><p>{goal(block)}</p></hgroup>
-    <button on.click={game.ask_about_open_block()}>
+    <button on.click={hinting.ask_about_open_block()}>
       <Icon name={icons.flashlight}/>"Hint here"
     </button>
     <p class="no-hint" role="status">
       // The key draws it afresh, so that a screen reader answers each press.
-      if game.fruitless_asks > 0 {
-        <span key={game.fruitless_asks}>{no_hint}</span>
+      if hinting.fruitless_asks > 0 {
+        <span key={hinting.fruitless_asks}>{no_hint}</span>
       }
     </p>
   </div>

@@ -1,5 +1,6 @@
 // The panel beside the map, which shows whatever is selected.
 import ../game
+import ../selection
 import ./dial_tool { DialTool }
 import ./finale { Finale }
 import ./loop_tool { LoopTool }
@@ -9,7 +10,7 @@ pub view Workbench() {
     if game.is_lit {
       <Finale/>
     } else {
-      match game.selection {
+      match selection.current {
         :dial(junction) => <DialTool junction={junction}/>
         :block(index) => <LoopTool block={game.town.blocks[index]}/>
       }

@@ -2,6 +2,7 @@
 import ../rules/town { Block }
 import ../game
 import ../rules/walk { outcome }
+import ../selection
 import ../wording { signed }
 import ./geometry { at_junction, pitch }
 import ./skyline { Park, Skyline }
@@ -26,7 +27,7 @@ pub view CityBlock(block: Block, index: Size) {
     class="block"
     class.closed={block.fits(game.marks.dials)}
     class.faulty={outcome(block, game.town, game.marks).is_wrong()}
-    class.selected={game.selection == :block(index) and not game.is_lit}
+    class.selected={selection.current == :block(index) and not game.is_lit}
     class.lit={game.is_lit}
     data-name={block.lot.name()}
     style.--remoteness={@remoteness}
@@ -46,7 +47,7 @@ pub view CityBlock(block: Block, index: Size) {
       height={@height}
       rx="7"
       is_tab_stop={true}
-      on.activate={game.select(:block(index))}
+      on.activate={selection.select(:block(index))}
     />
   </g>
 }

@@ -2,6 +2,7 @@
 import ../game
 import ../rules/grid { Junction }
 import ../rules/phase { Position, numeral }
+import ../selection
 import ./geometry { at_junction, on_dial, ticks }
 import ./grip { Grip }
 
@@ -10,7 +11,7 @@ const face_ticks = ticks(17.5, 20.5)
 pub view Dial(junction: Junction) {
   var aim: Position? = none
   live position = if @aim is none { game.marks.dials.get(junction) } else { @aim }
-  live is_selected = game.selection == :dial(junction)
+  live is_selected = selection.current == :dial(junction)
 
   <g
     class="dial"

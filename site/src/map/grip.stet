@@ -3,6 +3,7 @@ import ../focus { dial_id }
 import ../game
 import ../rules/grid { Junction }
 import ../rules/phase { Position, numeral }
+import ../selection
 import ./geometry { Point }
 import ./target { Target }
 
@@ -37,7 +38,7 @@ pub view Grip(junction: Junction, edit aim: Position?) {
   fn release() {
     if @aim is some(position) {
       game.play(
-        if game.is_marking_maybes {
+        if selection.is_marking_maybes {
           :toggle_maybe(junction, position)
         } else {
           :set_dial(junction, position)
@@ -62,8 +63,8 @@ pub view Grip(junction: Junction, edit aim: Position?) {
     height="54"
     rx="26.5"
     id={dial_id(junction)}
-    is_tab_stop={junction == game.cursor}
-    on.activate={game.select(:dial(junction))}
+    is_tab_stop={junction == selection.cursor}
+    on.activate={selection.select(:dial(junction))}
     on.pointerdown={press(event)}
     on.pointermove={drag(event)}
     on.pointerup={release()}
