@@ -1,15 +1,10 @@
-// The game in progress.
+// The game in progress. Each change to it is passed to the session, and then saved.
 import router
-import ./rules/hints { Hint }
-import ./rules/moves { Move, meter_click }
+import ./rules/moves { Move }
 import ./rules/places { Place }
 import ./rules/session { HistoryStep, Session }
-import ./rules/town { Wire }
 import ./rules/work { Work }
 import ./saving { saved_notebook }
-
-// A hint as it's worded, which is longer if it says that a mark is off.
-pub data Card { hint: Hint, is_correction: Bool }
 
 live saved = saved_notebook(on.outside_change: take_up_other_tabs_work())
 var current = Session.open(first_place(), @saved.notebook)
@@ -19,22 +14,14 @@ pub live town = @current.board.town.value
 pub live work = @current.board.work
 pub live marks = @work.marks
 pub live hint = @current.hint()
-pub live card = @hint.map(hint => Card { hint, is_correction: @current.is_correcting() })
+pub live is_correcting = @current.is_correcting()
+pub live may_correct = @current.may_correct()
 pub live hints_given = @current.hints_given
 pub live is_lit = @town.is_solved_by(@marks.dials)
 pub live is_in_trial = @work.is_in_trial()
 pub live is_untouched = @work == Work.start(@town)
 pub live can_undo = @current.can_undo()
 pub live can_redo = @current.can_redo()
-
-// The longest card that pressing a meter could bring or take away. The page keeps room for it, or
-// the map would move between a meter's two presses.
-pub live card_to_fit = match @card {
-  some(shown) => Card { ..shown, is_correction: @current.may_correct() }
-  none => @closed_by_meter
-}
-
-var closed_by_meter: Card? = none
 
 pub fn has_lit(place: Place) -> Bool { @saved.notebook.lit.has(place.slug()) }
 
@@ -45,10 +32,7 @@ fn first_place() -> Place {
   Place.from_slug(@saved.notebook.latest_slug() else "") else :tour(:first_light)
 }
 
-pub fn open(place: Place) {
-  @current = Session.open(place, @saved.notebook)
-  give_up_room()
-}
+pub fn open(place: Place) { @current = Session.open(place, @saved.notebook) }
 
 pub fn start_over() {
   if @current.play(:start_over) { save() }
@@ -58,12 +42,6 @@ pub fn play(move: Move) {
   proved require move is not :start_over  // That has to be asked about first.
 
   if @current.play(move) { save() }
-}
-
-pub fn press_meter(wire: Wire) {
-  before = @card_to_fit
-  play(meter_click(wire, @marks) else return)
-  if @hint is none { @closed_by_meter = before }
 }
 
 pub fn step_history(step: HistoryStep) {
@@ -80,8 +58,6 @@ pub fn ask_about_block(index: Size) -> Bool {
   if is_given { save() }
   is_given
 }
-
-pub fn give_up_room() { @closed_by_meter = none }
 
 pub fn follow_hint() {
   if @current.follow_hint() { save() }

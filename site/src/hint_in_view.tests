@@ -1,10 +1,12 @@
 // A hint is brought into the window when it's asked for.
-import test_tabs { BoundingBox, BrowserTab, css }
-import ./steps { block, crossed_stall, dial, hint_text, open_in_window, set_dials, touch, wire }
+import test_tabs { BoundingBox, BrowserTab, becomes_true, css }
+import ./steps {
+  block, crossed_stall, dial, hint_text, open_in_window, seen_hint, set_dials, touch, wire,
+}
 
 with test_tabs
 
-const hint = css(".hint")
+const hint = css(seen_hint)
 
 fn is_in_window(tab: BrowserTab, target: Str, height: Int) -> Bool {
   box = tab.bounding_box(target)
@@ -43,6 +45,19 @@ test "the second half of a double press doesn't mark what the scroll has put und
   expect is_in_window(tab, hint, 300) and tab.is_disabled("Undo")
 }
 
+test "with the focus on a supposition's steps, Down and Up scroll the page, and move to no dial" {
+  tab = open_in_window("hard-lesson", 320, 180)
+  set_dials(tab, crossed_stall)
+  tab.click("Hint")
+  tab.focus("What would follow")
+  for (key, way) in [("down", 1.0), ("up", -1.0)] {
+    before = scrolled_by(tab)
+    tab.press(key)
+    expect becomes_true(5s, () => (scrolled_by(tab) - before) * way > 0.0)
+    expect tab.is_focused("What would follow") and tab.texts(css(".bench h2")) == ["Block C1–D2"]
+  }
+}
+
 type Way = hint_button | hint_key | hint_key_on_a_dial | hint_here_button | hint_here_key
 
 // Returns how far the page was scrolled just before the press.
@@ -79,11 +94,12 @@ test "however it's asked for, all of a hint is in the window, or its start, with
     for scroll in [-2000.0, 300.0, 2000.0] {
       before = ask(way, tab, scroll)
       box = tab.bounding_box(hint)
-      wanted = if box.height <= F64(height) { hint } else { css(".hint > p") }
+      wanted = if box.height <= F64(height) { hint } else { css("{seen_hint} > p") }
       expect is_in_window(tab, wanted, height)
 
       // None of its words are cut off inside it.
-      expect tab.bounding_boxes(css(".hint p")).all(it => it.y + it.height < box.y + box.height)
+      expect tab.bounding_boxes(css("{seen_hint} p"))
+        .all(it => it.y + it.height < box.y + box.height)
 
       // A hint may open a shorter tool, and a page can't stay scrolled past its foot.
       unmoved = min(before, (tab.bounding_box(css(".page")).height - F64(height)).round())

@@ -2,7 +2,9 @@
 // that there's no hint.
 import ./focus
 import ./game
+import ./guide/hint_card
 import ./selection
+import ./steady_map
 
 // How often Hint here has had nothing to give, for these marks and this block.
 pub var fruitless_asks = 0
@@ -34,6 +36,6 @@ pub fn ask_about_open_block() {
 }
 
 fn present() {
-  game.give_up_room()
-  Window.scroll_into_view("hint-in-window")
+  steady_map.forget_closed_card()
+  hint_card.scroll_into_view()
 }

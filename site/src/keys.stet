@@ -5,6 +5,7 @@ import ./game
 import ./hinting
 import ./rules/grid { Junction }
 import ./selection
+import ./steady_map
 
 table Direction | columns: Int | rows: Int {
   left          | -1           | 0
@@ -105,7 +106,7 @@ fn move_cursor(direction: Direction) {
 fn point_meter(junction: Junction, direction: Direction) {
   wire = game.town.wires_into(neighbor(junction, direction)).first_where(it => it.from == junction)
     else return
-  game.press_meter(wire)
+  steady_map.press_meter(wire)
 }
 
 fn open_next_block() {

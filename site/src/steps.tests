@@ -8,6 +8,9 @@ pub fn dial(name: Str) -> Text { ".dial[data-name={name}]" }
 pub fn wire(name: Str) -> Text { ".wire[data-name='{name}']" }
 pub fn block(name: Str) -> Text { ".block[data-name='{name}']" }
 
+// The hint on show, and not the unseen card that keeps the map still.
+pub const seen_hint = ".hint:not(.unseen)"
+
 pub fn open_in_window(slug: Str, width: Int, height: Int, has_touch: Bool = false) -> BrowserTab {
   tab = open_blank_tab()
   if has_touch { tab.add_touch_screen() }

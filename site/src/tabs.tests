@@ -5,7 +5,7 @@ import ./guide/reader { Reader }
 import ./rules/marks { Marks }
 import ./rules/samples { town_named }
 import ./rules/town { Dials, Town }
-import ./steps { dial, readings, start_over }
+import ./steps { dial, readings, seen_hint, start_over }
 
 with test_tabs
 
@@ -134,7 +134,7 @@ fn compare(tab: BrowserTab, expected: ModelTab, model: Model) {
   expect tab.is_visible("Drop") == (opened_with is not none)
   expect tab.is_disabled("Undo") == expected.past.is_empty()
   expect tab.is_disabled("Redo") == expected.future.is_empty()
-  expect tab.count(css(".hint")) == Int(expected.has_hint)
+  expect tab.count(css(seen_hint)) == Int(expected.has_hint)
   for words in tab.texts(css(".hint p")) {
     reader = Reader { town, marks: Marks { dials } }
     expect reader.accept(words.replace("One of your marks is off. ", "")) is not none
@@ -166,7 +166,7 @@ test "what another tab saves can't move the known generator" {
     "notebook",
     `{"sheets":{"1":{"marks":{"dials":[[{"column":0,"row":0},5],[{"column":1,"row":0},1]]}}}}`,
   )
-  expect readings(tab) == "12 1 . . . ." and tab.count(css(".hint")) == 0
+  expect readings(tab) == "12 1 . . . ." and tab.count(css(seen_hint)) == 0
 }
 
 test "a hint is given however many the saved sheet has counted" {

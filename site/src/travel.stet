@@ -6,6 +6,7 @@ import widgets/toasts
 import ./game
 import ./rules/places { HardScale, Place, Scale, Stop, seed_count }
 import ./selection
+import ./steady_map
 
 task follow_address {
   restart on router.query("town")
@@ -23,6 +24,7 @@ fn arrive_at(place: Place) {
   if place == game.place { return }
   game.open(place)
   selection.reset()
+  steady_map.forget_closed_card()
 }
 
 pub fn go_to(place: Place) {

@@ -1,6 +1,8 @@
 import test_tabs { BrowserTab, css, open_tab }
 import ./rules/samples { town_named }
-import ./steps { block, dial, first_answer, readings, set_dials, start_over, touch, wire }
+import ./steps {
+  block, dial, first_answer, readings, seen_hint, set_dials, start_over, touch, wire,
+}
 
 with test_tabs
 
@@ -99,7 +101,7 @@ test "a hint treats a supposed mark like any other, and still counts after Drop"
     it.click("Hint")
   }
 
-  expect tab.count(css(".hint")) == 1 and tab.texts(css(".hint")) == plain.texts(css(".hint"))
+  expect tab.count(css(seen_hint)) == 1 and tab.texts(css(seen_hint)) == plain.texts(css(seen_hint))
   tab.click("Drop")
   set_dials(tab, first_answer)
   expect tab.is_visible("All 6 generators are in step. You've had 1 hint in this town.")

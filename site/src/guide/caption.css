@@ -1,39 +1,10 @@
 /* The strip has room for a short hint, so that the map doesn't jump when one opens. */
 .caption { grid-area: caption; display: grid; align-items: center; min-height: 4.75rem; outline: none }
-.advice, .slip { grid-area: 1 / 1 }
+.advice, .caption > :global(.hint) { grid-area: 1 / 1 }
+.advice { max-width: 48rem; margin: auto; color: #c5d0ec; font-size: 1rem; line-height: 1.45; text-align: center; text-wrap: balance }
 .unseen { visibility: hidden }
-p { margin: 0; font-size: 1rem; line-height: 1.45 }
-.advice { max-width: 48rem; margin: auto; color: #c5d0ec; text-align: center; text-wrap: balance }
-
-.slip {
-  position: relative;
-  display: grid;
-  grid-template-columns: 1fr auto;
-  align-items: center;
-  gap: 0.25rem 1rem;
-  padding: 0.7rem 1rem;
-  border: 1px solid var(--hint);
-  border-radius: 12px;
-  background: #10302f;
-}
-
-/* The page scrolls to this, which covers the hint, or as much of its start as the window holds. It
-   takes in the border, and half a pixel more since the scroll is rounded. */
-#hint-in-window { position: absolute; inset: -1.5px; max-height: 100dvh; pointer-events: none }
-
-.slip strong { color: var(--hint) }
-.slip button { grid-area: 1 / 2; background: var(--hint); color: var(--night) }
-.correction { color: #ffb3b3 }
-
-.slip div { grid-column: 1 / -1; font-size: 0.875rem }
-ol { margin: 0; padding-inline-start: 1.5rem }
-li, .slip div p { margin: 0 0 0.15rem; font-size: inherit; line-height: 1.35 }
-li::marker { color: var(--hint); font-weight: 700 }
-.conflict { color: #ffb3b3 }
 
 @media (max-width: 52rem) {
   .caption { min-height: 0 }
-  p { font-size: 0.875rem }
-  .advice { text-align: start; text-wrap: wrap }
-  .slip { gap: 0.5rem; padding: 0.5rem 0.7rem }
+  .advice { font-size: 0.875rem; text-align: start; text-wrap: wrap }
 }

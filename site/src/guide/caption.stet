@@ -1,8 +1,9 @@
 // The strip under the map. It has the hint if one is open, and otherwise a little advice.
-import ../game { Card }
+import ../game
 import ../rules/places { Place }
 import ../rules/town { Town }
-import ./explanation { conclusion, reason, sequel }
+import ../steady_map { RoomForHint }
+import ./hint_card { HintCard }
 
 table lesson(place: Place, is_under_way: Bool) -> Str? {
   :tour(:first_light)    | false => "Set every dial to light the town. A meter shows how far apart two dials are, but not which is ahead. The +1 says that the steps clockwise round that block make one full turn, so choose signs that total +12."
@@ -28,49 +29,16 @@ fn advice(place: Place, town: Town) -> Text {
   "{opening} If a loop closes in more than one way, mark only what's certain, and try another, even a numbered one that's far off. There's one answer, and it needs no guess."
 }
 
-// All that a meter's press could put here is laid out in one place, and only one of them is seen.
+// Its parts lie over one another, and only one is seen. The others keep their room, for the reason
+// that steady_map.stet gives.
 pub view Caption() {
   <div class="caption" tabindex="-1" aria-live="polite">
-    if game.card is some(card) { <HintCard card={card} is_shown={true}/> }
+    if hint_card.on_show is some(card) { <HintCard card={card}/> }
     if not game.is_lit {
-      <p class="advice" class.unseen={game.card is not none}>
+      <p class="advice" class.unseen={game.hint is not none}>
         {lesson(game.place, game.marks.dials.size > 3) else advice(game.place, game.town)}
       </p>
-      if game.card_to_fit is some(card) and game.card != card {
-        <HintCard card={card} is_shown={false}/>
-      }
     }
-  </div>
-}
-
-view HintCard(card: Card, is_shown: Bool) {
-  Card { hint, is_correction } = card
-
-  <div class="slip" class.hint={is_shown} class.unseen={not is_shown}>
-    if is_shown { <span id="hint-in-window"></span> }
-    <p>
-      if is_correction { <span class="correction">"One of your marks is off. "</span> }
-      <strong>{conclusion(hint.deduction)}</strong>
-      " {reason(hint, game.town)}"
-    </p>
-    if sequel(hint, game.town) is some(told) {
-      // Here the arrow keys scroll, and don't move between dials.
-      <div
-        class.sequel={is_shown}
-        role="group"
-        aria-label="What would follow"
-        tabindex="0"
-        on.keydown.up={event.stop_propagation()}
-        on.keydown.down={event.stop_propagation()}
-      >
-        <ol>
-          for i, step in told.steps key i { <li>{step}</li> }
-        </ol>
-        <p class="conflict">{told.conflict}</p>
-      </div>
-    }
-    <button on.click={game.follow_hint()}>
-      if is_correction { "Correct it" } else { "Pencil it in" }
-    </button>
+    <RoomForHint/>
   </div>
 }

@@ -2,6 +2,7 @@
 // known.
 import ../rules/town { Wire }
 import ../game
+import ../steady_map
 import ./geometry { at_middle, heading }
 import ./target { Target }
 
@@ -38,7 +39,7 @@ pub view Meter(wire: Wire) {
       height="42"
       rx="20.5"
       is_tab_stop={false}
-      on.activate={game.press_meter(wire)}
+      on.activate={steady_map.press_meter(wire)}
     />
   </g>
 }
