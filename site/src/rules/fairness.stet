@@ -1,7 +1,6 @@
 // What a player can count on in every town that's handed out. Nothing here runs.
 import ./grid { Junction }
 import ./phase { Position, full_turn }
-import ./planner { has_few_zeros }
 import ./solver { has_one_answer }
 import ./town {
   Dials, Town, Wire, every_junction_is_wired, steps_lead_to_the_last_dial, total_steps,
@@ -43,7 +42,7 @@ spec fn shows_a_turn(town: Town) -> Bool {
 }
 
 pub proof fn one_answer_is_fair(town: Town) {
-  require town.is_well_laid_out() and has_one_answer(town) and has_few_zeros(town)
+  require town.is_well_laid_out() and has_one_answer(town) and town.has_few_zeros()
   claim is_fair(town)
 
   prove every dials: Dials { town.is_solved_by(dials) == match_the_clues(dials, town) } by {

@@ -1,10 +1,11 @@
 // The towns that a player can visit: a tour of twelve, one for each day, a lesson in supposing, and
 // endless others.
 import time { Date }
+import ./difficulty { is_hard }
 import ./fairness { is_fair, one_answer_is_fair }
 import ./grid
-import ./hard_planner { is_hard }
-import ./planner { Plan, has_few_zeros }
+import ./layout { Plan }
+import ./planner
 import ./solver { needs_no_guess }
 import ./town { Dials, Town }
 
@@ -84,14 +85,14 @@ pub fn Place.town(self) -> Town {
 
   match self {
     :tour(stop) => if stop.seed is some(seed) {
-      planner.build(stop.plan(), seed)
+      planner.build(stop.plan(), :plain, seed)
     } else {
       first_town()
     }
-    :daily(date) => planner.build(Scale.borough.plan, seed_of(date))
-    :random(scale, seed) => planner.build(scale.plan, seed)
+    :daily(date) => planner.build(Scale.borough.plan, :plain, seed_of(date))
+    :random(scale, seed) => planner.build(scale.plan, :plain, seed)
     :hard_lesson => crossed_wires()
-    :hard(scale, seed) => hard_planner.build(scale.plan, seed)
+    :hard(scale, seed) => planner.build(scale.plan, :hard, seed)
   }
 }
 
@@ -104,7 +105,7 @@ fn first_town() -> Town {
   for i, position in [0, 1, 5, 9, 4, 0] { dials[junctions[i]] = position }
   lots = grid.square_lots(3, 2)
   if Town.survey(3, 2, lots, dials, junctions[0]) is some(town)
-      and has_few_zeros(town)
+      and town.has_few_zeros()
       and needs_no_guess(town) {
     proof one_answer_is_fair(town)
     return town
@@ -122,7 +123,7 @@ fn crossed_wires() -> Town {
   var town = Town.survey(4, 3, grid.square_lots(4, 3), dials, junctions[4])
     else panic("Crossed Wires has no gap of six")
   town.blocks[4].turns = none
-  if not has_few_zeros(town) or not is_hard(town) { panic("Crossed Wires has to be hard") }
+  if not town.has_few_zeros() or not is_hard(town) { panic("Crossed Wires has to be hard") }
   proof one_answer_is_fair(town)
   town
 }

@@ -1,127 +1,79 @@
-// Makes up towns. The same plan and seed always give the same town.
+// Makes up towns. The same plan, difficulty and seed always give the same town, so every draw from
+// `rng` has to keep its place.
 import random { Rng }
+import ./difficulty { Difficulty, looks_hard, unsolved }
 import ./fairness { is_fair, one_answer_is_fair }
-import ./grid { Junction, Lot, cover_exactly }
-import ./marks { Marks }
+import ./grid { Junction }
+import ./layout { Layout, Plan, scatter }
 import ./phase { full_turn }
-import ./solver { deductions, needs_no_guess, solve }
 import ./town { Dials, Town }
 
-// A draft is thrown away after this many tries in a row that get no further.
-const patience = 60
+// A town in the making, with its answer and the generators that plain steps don't reach.
+type Draft { town: Town, answer: Dials, stuck: List<Junction> }
+  claim @town.is_well_laid_out() and @town.has_few_zeros()
 
-// A town shows more than `numbers` of its blocks' numbers only if it can't be solved without them.
-pub data Plan { columns: Int, rows: Int, long_blocks: Int = 0, numbers: Int }
-  where columns >= 2 and rows >= 2
+pub fn build(plan: Plan, difficulty: Difficulty, seed: Int) -> Town {
+  claim is_fair(result) and difficulty.is_met_by(result)
 
-pub fn build(plan: Plan, seed: Int) -> Town {
-  claim is_fair(result) and needs_no_guess(result)
-
-  var rng = random.new(seed)
+  // With the same numbers, a hard town would begin as a copy of its plain namesake.
+  var rng = if difficulty == :hard { random.stream(seed, 1) } else { random.new(seed) }
   loop {
-    if draft(plan, edit rng) is some(town) and needs_no_guess(town) {
+    if search(plan, difficulty, edit rng) is some(town) and difficulty.is_met_by(town) {
       proof one_answer_is_fair(town)
       return town
     }
   }
 }
 
-// Starts from random positions, and moves one generator at a time. A move is kept unless
-// it makes deduction stop sooner.
-fn draft(plan: Plan, edit rng: Rng) -> Town? {
-  claim if result is some(town) { town.is_well_laid_out() and has_few_zeros(town) }
+// Starts from random positions, and moves one generator at a time. A move is kept unless it makes
+// plain steps stop sooner. Once they finish the town, a plain one is done. For a hard one the
+// search wanders among such towns, until one more move leaves a town that needs a supposition.
+fn search(plan: Plan, difficulty: Difficulty, edit rng: Rng) -> Town? {
+  claim if result is some(town) { town.is_well_laid_out() and town.has_few_zeros() }
 
-  lots = lay_out(plan, edit rng)
-  known = Junction { column: rng.below(plan.columns), row: rng.below(plan.rows) }
-  var dials = scatter(plan, edit rng)
-  var town = try survey(plan, lots, dials, known)
-  var stuck = unsolved(town), tries_left = patience
+  var layout = Layout.draw(plan, edit rng)
+  if difficulty == :hard { layout.draw_numbered_lots(edit rng) }
+  var draft = try Draft.of(layout, scatter(plan, edit rng), difficulty)
+  var tries_left = difficulty.patience
   while tries_left > 0 {
     tries_left -= 1
-    junction = junction_to_move(stuck, town, edit rng)
-      else return with_fewer_numbers(town, plan.numbers, edit rng)
-    var moved = dials
+    is_finished = draft.stuck.is_empty()
+    if is_finished and difficulty == :plain {
+      return with_fewer_numbers(draft.town, plan.numbers, edit rng)
+    }
+
+    junction = try draft.junction_to_move(edit rng)
+    var moved = draft.answer
     moved[junction] = rng.below(full_turn)
-    changed = survey(plan, lots, moved, known) else continue
-    still_stuck = unsolved(changed)
-    if still_stuck.size < stuck.size { tries_left = patience }
-    if still_stuck.size <= stuck.size { (dials, town, stuck) = (moved, changed, still_stuck) }
+    if moved[junction] == draft.answer[junction] { continue }
+    next = Draft.of(layout, moved, difficulty) else continue
+
+    // Where only one or two generators are stuck, they nearly always have a second answer.
+    if is_finished and next.stuck.size > 2 and looks_hard(next.town, next.answer, junction) {
+      return next.town
+    }
+
+    if next.stuck.size < draft.stuck.size { tries_left = difficulty.patience }
+    if next.stuck.size <= draft.stuck.size { draft = next }
   }
 
   none
 }
 
+fn Draft.of(layout: Layout, take answer: Dials, difficulty: Difficulty) -> Draft? {
+  town = try layout.survey(answer)
+  if unsolved(town, difficulty) is some(stuck) { return Draft { town, answer, stuck } }
+
+  // A hard town with no start is passed over, but a plain one is worked on as wholly unsolved.
+  if difficulty == :hard { return none }
+  Draft { stuck: town.junctions().filter(it => it != town.known), town, answer }
+}
+
 // A corner between two equal dials is ambiguous wherever it's put, so sometimes a neighbor has to
 // move instead.
-pub fn junction_to_move(stuck: [Junction], town: Town, edit rng: Rng) -> Junction? {
-  junction = try rng.choice(stuck)
-  if rng.below(3) == 0 { rng.choice(town.wires_into(junction))?.from } else { junction }
-}
-
-pub fn survey(plan: Plan, lots: [Lot], dials: Dials, known: Junction) -> Town? {
-  town = try Town.survey(plan.columns, plan.rows, lots, dials, known)
-  if has_few_zeros(town) { town } else { none }
-}
-
-// A meter that reads 0 leaves nothing to work out, so only large towns have any.
-pub fn has_few_zeros(town: Town) -> Bool {
-  town.wires.count(wire => wire.gap == 0) <= town.wires.size / 20
-}
-
-pub fn lay_out(plan: Plan, edit rng: Rng) -> List<Lot> {
-  claim cover_exactly(result, plan.columns, plan.rows)
-
-  var lots = grid.square_lots(plan.columns, plan.rows)
-  fewest = lots.size - plan.long_blocks
-  for lot in rng.sample(lots, lots.size) {
-    invariant cover_exactly(lots, plan.columns, plan.rows)
-
-    (right, down) = if rng.below(2) == 0 { (1, 0) } else { (0, 1) }
-    beside = Lot { top_left: lot.top_left.moved(right, down) }
-    if lots.size > fewest and lots.has(beside) and lots.find(lot) is some(index) {
-      // The long lot gains just the square that's lost with `beside`, which is listed only once.
-      proof without_a_lot(lots, beside)
-      prove beside.covers(beside.top_left) and lots.count(other => other == beside) == 1
-      lots[index] = Lot { ..lot, width: 1 + right, height: 1 + down }
-      prove lots.count(other => other == beside) == 1
-      proof without_a_lot(lots, beside)
-      lots.retain(other => other != beside)
-    }
-  }
-
-  lots
-}
-
-proof fn without_a_lot(lots: [Lot], gone: Lot) {
-  claim every square: Junction {
-    lots.filter(lot => lot != gone).count(lot => lot.covers(square))
-      == lots.count(lot => lot.covers(square))
-        - if gone.covers(square) { lots.count(lot => lot == gone) } else { 0 }
-  }
-}
-
-// Random positions, in which neighbors are from one to five steps apart.
-pub fn scatter(plan: Plan, edit rng: Rng) -> Dials {
-  var dials = Dials()
-  for junction in grid.junctions(plan.columns, plan.rows) {
-    neighbors = [junction.moved(-1, 0), junction.moved(0, -1)].filter_map(it => dials.get(it))
-    var position = rng.below(full_turn)
-    while neighbors.any(other => (position - other) % 6 == 0) { position = rng.below(full_turn) }
-    dials[junction] = position
-  }
-
-  dials
-}
-
-// The generators that deduction doesn't reach. A town counts as wholly unsolved unless one of its
-// first deductions is about a wire at the known generator. That usually comes from a block beside
-// it that shows a turn. But counting along a meter of 0 will do, and then the first lead may have
-// to be found elsewhere.
-fn unsolved(town: Town) -> List<Junction> {
-  start = Marks.start(town)
-  can_start = deductions(town, start).any(it => it.wire().touches(town.known))
-  reached = if can_start { solve(town) } else { start }
-  town.junctions().filter(junction => not reached.dials.has(junction))
+fn Draft.junction_to_move(self, edit rng: Rng) -> Junction? {
+  junction = try if @stuck.is_empty() { rng.choice(@town.junctions()) } else { rng.choice(@stuck) }
+  if rng.below(3) == 0 { rng.choice(@town.wires_into(junction))?.from } else { junction }
 }
 
 fn with_fewer_numbers(take town: Town, wanted: Int, edit rng: Rng) -> Town {
@@ -133,7 +85,7 @@ fn with_fewer_numbers(take town: Town, wanted: Int, edit rng: Rng) -> Town {
   for index in order {
     if town.blocks.count(block => block.turns is not none) <= wanted { break }
     turns = town.blocks[index].turns.take()
-    if not unsolved(town).is_empty() { town.blocks[index].turns = turns }
+    if unsolved(town, :plain) is not some([]) { town.blocks[index].turns = turns }
   }
 
   town

@@ -1,12 +1,18 @@
 import ./hints { next_hint }
+import ./marks { Marks }
 import ./phase { Position }
 import ./places { Place, Stop }
 import ./samples { town_named }
+import ./solver { solve }
 
 type Side = Int where 2 <= it <= 4
 
 fn small_town(columns: Side, rows: Side, seed: Int) -> Town {
-  build(Plan { columns, rows, long_blocks: seed.floor_mod(2) * (rows - 2), numbers: 1 }, seed)
+  build(
+    Plan { columns, rows, long_blocks: seed.floor_mod(2) * (rows - 2), numbers: 1 },
+    :plain,
+    seed,
+  )
 }
 
 // Tries all twelve positions of each generator in turn. It shares no arithmetic with the rules.
@@ -72,11 +78,11 @@ test "following the hints lights a town, whatever was marked on it" (
 
 test "a town has the size and the long blocks of its plan, and is the same each time" {
   plan = Plan { columns: 5, rows: 4, long_blocks: 2, numbers: 5 }
-  town = build(plan, 7)
+  town = build(plan, :plain, 7)
   expect town.blocks.size == 10 and town.wires.size == 29
   expect town.blocks.count(block => block.wires.size == 6) == 2
   expect town.blocks.any(block => block.turns is none)
-  expect town == build(plan, 7) and town != build(plan, 8)
+  expect town == build(plan, :plain, 7) and town != build(plan, :plain, 8)
 }
 
 test "the same search finds one answer to each town of the tour" {

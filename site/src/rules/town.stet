@@ -220,6 +220,9 @@ pub fn Town.wires_into(self, junction: Junction) -> List<Wire> {
     + @wires.filter(wire => wire.from == junction).map(wire => wire.reversed())
 }
 
+// A meter that reads 0 leaves nothing to work out, so only large towns have any.
+pub fn Town.has_few_zeros(self) -> Bool { @wires.count(wire => wire.gap == 0) <= @wires.size / 20 }
+
 // Most towns are started from a block that shows a turn, beside the known generator. If a meter of
 // 0 touches that generator, there may be no such block.
 pub fn Town.starting_block(self) -> Size? {

@@ -2,7 +2,7 @@ import ./deduction { Deduction, totals_with }
 import ./hints { next_hint }
 import ./marks { Marks }
 import ./samples { scribbles, town_named }
-import ./solver { deductions }
+import ./solver { deductions, solve }
 
 // How many of the hints that light the town use a supposition.
 fn suppositions_to_light(town: Town, take marks: Marks) -> Int {
@@ -76,4 +76,28 @@ test "a town isn't hard if its blocks with no number would finish it" {
   }
 
   expect found > 0
+}
+
+// A plain town's start and reach as the solver finds them, with no sketch.
+fn unsolved_slowly(town: Town) -> List<Junction>? {
+  if not deductions(town, Marks.start(town)).any(it => it.wire().touches(town.known)) {
+    return none
+  }
+
+  reached = solve(town).dials
+  town.junctions().filter(junction => not reached.has(junction))
+}
+
+test "the planner sees the same start and the same stuck generators as the solver" {
+  var seen = Set<Bool?>()
+  for slug in List.filled_by(30, seed => "city-{seed}") + ["borough-23084", "capital-48889"] {
+    var town = town_named(slug)
+    for index in 0..town.blocks.size {
+      if town.blocks[index].turns.take() is none { continue }
+      expect unsolved(town, :plain) == unsolved_slowly(town)
+      seen.add(unsolved(town, :plain)?.is_empty())
+    }
+  }
+
+  expect seen.size == 3
 }
