@@ -4,7 +4,7 @@ import widgets/dialog
 import ./game
 import ./rules/grid
 import ./rules/notebook { most_sheets }
-import ./rules/places { HardScale, Place, Scale, Stop }
+import ./rules/places { HardScale, Place, Scale, Stop, crossed_wires }
 import ./travel
 
 pub view Atlas(on.close) {
@@ -59,8 +59,8 @@ pub view Atlas(on.close) {
     <div class="tiles">
       <Tile
         title={Place.hard_lesson.title()}
-        columns={4}
-        rows={3}
+        columns={crossed_wires.columns}
+        rows={crossed_wires.rows}
         is_lit={game.has_lit(:hard_lesson)}
         aria-current={if game.place == :hard_lesson { "true" }}
         on.click={visit(:hard_lesson)}

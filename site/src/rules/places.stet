@@ -1,13 +1,14 @@
 // The towns that a player can visit: a tour of twelve, one for each day, a lesson in supposing, and
 // endless others.
 import time { Date }
+import ./design { Design }
 import ./difficulty { is_hard }
-import ./fairness { is_fair, one_answer_is_fair }
-import ./grid
+import ./fairness { is_fair }
+import ./grid { Junction }
 import ./layout { Plan }
 import ./planner
 import ./solver { needs_no_guess }
-import ./town { Dials, Town }
+import ./town { Town }
 
 pub table Stop | title: Str | columns: Int | rows: Int | long_blocks: Int | numbers: Int
     | seed: Int? {
@@ -23,6 +24,22 @@ pub table Stop | title: Str | columns: Int | rows: Int | long_blocks: Int | numb
   dynamo_docks   | "Dynamo Docks"   | 5 | 5 | 3 | 4 | 2
   port_ampere    | "Port Ampère"    | 6 | 5 | 3 | 8 | 1
   great_voltham  | "Great Voltham"  | 6 | 5 | 4 | 1 | 2
+}
+
+// The one stop that has no seed.
+const first_light = Design {
+  columns: Stop.first_light.columns,
+  rows: Stop.first_light.rows,
+  answer: [0, 1, 5, 9, 4, 0],
+  known: Junction { column: 0, row: 0 },
+}
+
+pub const crossed_wires = Design {
+  columns: 4,
+  rows: 3,
+  answer: [0, 11, 6, 9, 5, 6, 8, 1, 1, 8, 10, 2],
+  known: Junction { column: 0, row: 1 },
+  unnumbered_blocks: [4],
 }
 
 pub table Scale | title: Str | plan: Plan {
@@ -87,45 +104,13 @@ pub fn Place.town(self) -> Town {
     :tour(stop) => if stop.seed is some(seed) {
       planner.build(stop.plan(), :plain, seed)
     } else {
-      first_town()
+      first_light.build(:plain)
     }
     :daily(date) => planner.build(Scale.borough.plan, :plain, seed_of(date))
     :random(scale, seed) => planner.build(scale.plan, :plain, seed)
-    :hard_lesson => crossed_wires()
+    :hard_lesson => crossed_wires.build(:hard)
     :hard(scale, seed) => planner.build(scale.plan, :hard, seed)
   }
-}
-
-// This one is laid out by hand, since its lesson goes through it block by block.
-fn first_town() -> Town {
-  claim is_fair(result) and needs_no_guess(result)
-
-  junctions = grid.junctions(3, 2)
-  var dials = Dials()
-  for i, position in [0, 1, 5, 9, 4, 0] { dials[junctions[i]] = position }
-  lots = grid.square_lots(3, 2)
-  if Town.survey(3, 2, lots, dials, junctions[0]) is some(town)
-      and town.has_few_zeros()
-      and needs_no_guess(town) {
-    proof one_answer_is_fair(town)
-    return town
-  }
-
-  panic("the first town has to be solved without a guess")
-}
-
-fn crossed_wires() -> Town {
-  claim is_fair(result) and is_hard(result)
-
-  junctions = grid.junctions(4, 3)
-  var dials = Dials()
-  for i, position in [0, 11, 6, 9, 5, 6, 8, 1, 1, 8, 10, 2] { dials[junctions[i]] = position }
-  var town = Town.survey(4, 3, grid.square_lots(4, 3), dials, junctions[4])
-    else panic("Crossed Wires has no gap of six")
-  town.blocks[4].turns = none
-  if not town.has_few_zeros() or not is_hard(town) { panic("Crossed Wires has to be hard") }
-  proof one_answer_is_fair(town)
-  town
 }
 
 fn Stop.plan(self) -> Plan {
