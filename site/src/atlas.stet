@@ -71,7 +71,7 @@ pub view Atlas(on.close) {
           title="Hard {scale.title}"
           columns={scale.plan.columns}
           rows={scale.plan.rows}
-          on.click={visit(travel.hard_place(hard))}
+          on.click={visit(travel.random_hard_place(hard))}
         />
       }
     </div>

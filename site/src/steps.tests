@@ -2,7 +2,7 @@
 import test_tabs { BrowserTab, css, open_blank_tab }
 import ./rules/phase { numeral }
 import ./rules/samples { dials_of, town_named }
-import ./rules/supposition { solve_by_supposing }
+import ./rules/supposition_search { solve_by_supposing }
 
 pub fn dial(name: Str) -> Text { ".dial[data-name={name}]" }
 pub fn wire(name: Str) -> Text { ".wire[data-name='{name}']" }

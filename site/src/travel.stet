@@ -37,7 +37,7 @@ pub fn todays_place() -> Place {
 
 pub fn random_place(scale: Scale) -> Place { :random(scale, Random.below(seed_count)) }
 
-pub fn hard_place(scale: HardScale) -> Place { :hard(scale, Random.below(seed_count)) }
+pub fn random_hard_place(scale: HardScale) -> Place { :hard(scale, Random.below(seed_count)) }
 
 pub fn go_onward() {
   go_to(match game.place {
@@ -48,7 +48,7 @@ pub fn go_onward() {
     }
     :daily(_) => random_place(:borough)
     :random(scale, _) => random_place(scale)
-    :hard_lesson => hard_place(:borough)
-    :hard(scale, _) => hard_place(scale)
+    :hard_lesson => random_hard_place(:borough)
+    :hard(scale, _) => random_hard_place(scale)
   })
 }

@@ -2,7 +2,7 @@ import test_tabs { BrowserTab, css, open_tab }
 import ../rules/marks { Marks }
 import ../rules/samples { at, town_named }
 import ../rules/solver { deductions, solve }
-import ../rules/supposition { next_deductions }
+import ../rules/supposition_search { next_deductions }
 import ../rules/town { Block, Town }
 import ../steps { set_dials }
 

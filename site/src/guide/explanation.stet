@@ -1,5 +1,5 @@
 // Puts a hint into words.
-import ../rules/deduction { Conflict, DeadEnd, Deduction, landing }
+import ../rules/deduction { Conflict, DeadEnd, Deduction, position_after }
 import ../rules/grid { Junction }
 import ../rules/hints { Hint }
 import ../rules/marks { Marks }
@@ -74,8 +74,8 @@ fn consequence(wire: Wire, step: Step, conflict: Conflict, town: Town, basis: Ma
     return broken_loop(town.blocks[index], town, basis.with_arrow(wire, step))
   }
 
-  landed =
-    landing(wire, step, basis) else panic("a conflict with a dial starts from one that's set")
+  landed = position_after(wire, step, basis)
+    else panic("a conflict with a dial starts from one that's set")
   supposed = "{wire.to.name()} would be at {numeral(landed)}"
   :next_dial(other) =
     conflict else return "{supposed}, but its dial shows {numeral(position_of(wire.to, basis))}"

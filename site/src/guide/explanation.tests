@@ -3,7 +3,7 @@ import ../rules/hints { next_hint }
 import ../rules/moves { pencil_in }
 import ../rules/places { Place, Scale }
 import ../rules/solver { solve }
-import ../rules/supposition { next_deductions }
+import ../rules/supposition_search { next_deductions }
 import ../rules/walk { outcome }
 import ../rules/samples {
   crossed_wires, dials_of, pair_of_blocks, scribbles, town_named, wire_between,

@@ -11,8 +11,7 @@ const pointed_case = "M-13 -9 H7 L17 0 L7 9 H-13 L-9.5 0 Z"
 
 pub view Meter(wire: Wire) {
   live step = game.marks.shown_step(wire) else 0
-  live is_hinted =
-    game.hint?.deduction.wire() is some(hinted) and (hinted == wire or hinted == wire.reversed())
+  live is_hinted = game.hint?.deduction.wire() is some(hinted) and hinted.coincides_with(wire)
 
   <g
     class="wire"

@@ -3,7 +3,7 @@ import ./deduction { Deduction, is_sound }
 import ./hints { Hint }
 import ./marks { Marks }
 import ./solver { are_forced, deductions, write_all }
-import ./supposition { next_deductions }
+import ./supposition_search { next_deductions }
 import ./town { Dials, Town }
 
 pub fn block_hint(index: Size, town: Town, marks: Marks) -> Hint? {

@@ -32,7 +32,7 @@ pub fn Deduction.wire(self) -> Wire {
 
 // Whether it says which way this wire's meter points.
 pub fn Deduction.points(self, wire: Wire) -> Bool {
-  self is :lead(settled, _, _) and (settled == wire or settled == wire.reversed())
+  self is :lead(settled, _, _) and settled.coincides_with(wire)
 }
 
 // Whether its reason is the loop round this block.
@@ -68,11 +68,11 @@ pub fn Deduction.is_plain_step(self, town: Town, marks: Marks) -> Bool {
 
 fn Conflict.rules_out(self, wire: Wire, step: Step, town: Town, marks: Marks) -> Bool {
   match self {
-    :own_dials => landing(wire, step, marks) is some(landed)
+    :own_dials => position_after(wire, step, marks) is some(landed)
       and marks.dials.get(wire.to) is some(shown)
       and landed != shown
     :next_dial(other) => other.to == wire.to
-      and landing(wire, step, marks) is some(landed)
+      and position_after(wire, step, marks) is some(landed)
       and marks.dials.get(other.from) is some(shown)
       and distance(shown, landed) != other.gap
       and town.has_wire(other)
@@ -108,12 +108,12 @@ fn is_shown_loop(block: Block, marks: Marks) -> Bool {
 }
 
 // Where this step would put the far end of a wire whose near end is set.
-pub fn landing(wire: Wire, step: Step, marks: Marks) -> Position? {
+pub fn position_after(wire: Wire, step: Step, marks: Marks) -> Position? {
   advance(try marks.dials.get(wire.from), step)
 }
 
 pub fn counted_position(wire: Wire, marks: Marks) -> Position? {
-  landing(wire, try marks.arrow_step(wire), marks)
+  position_after(wire, try marks.arrow_step(wire), marks)
 }
 
 // What the steps round a block could add up to, if one side takes `step`.

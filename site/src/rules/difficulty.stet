@@ -2,7 +2,7 @@
 import ./grid { Junction }
 import ./sketch { Cells, Entry, Sketch }
 import ./solver { has_one_answer, needs_no_guess }
-import ./supposition { shortest_chain, solve_by_supposing }
+import ./supposition_search { shortest_chain, solve_by_supposing }
 import ./town { Dials, Town }
 
 // The planner throws a draft away after `patience` tries in a row that get no further.

@@ -3,7 +3,7 @@
 import ./deduction { Deduction, is_sound }
 import ./marks { Marks }
 import ./solver { are_forced, deductions, write_all }
-import ./supposition { next_deductions }
+import ./supposition_search { next_deductions }
 import ./town { Dials, Town }
 
 // `basis` is the part of the player's work that the deduction may rely on.

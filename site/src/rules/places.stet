@@ -131,7 +131,7 @@ pub fn Place.slug(self) -> Text {
 pub fn Place.from_slug(slug: Str) -> Place? {
   if Date.parse(slug) is some(date) { return :daily(date) }
   (name, number) = slug.cut('-')
-  if name == "hard" and number is some(rest) { return hard_place(rest) }
+  if name == "hard" and number is some(rest) { return from_hard_slug(rest) }
   if number is some(digits) {
     return :random(try Scale.from_name(name), try Seed.of(try digits.to_int()))
   }
@@ -139,7 +139,8 @@ pub fn Place.from_slug(slug: Str) -> Place? {
   Stop.all.map(stop => Place.tour(stop)).first_where(place => place.slug() == slug)
 }
 
-fn hard_place(name: Str) -> Place? {
+// Reads what comes after "hard-".
+fn from_hard_slug(name: Str) -> Place? {
   if name == "lesson" { return :hard_lesson }
   (scale, some(digits)) = name.cut('-') else return none
   :hard(try HardScale.of(try Scale.from_name(scale)), try Seed.of(try digits.to_int()))

@@ -3,7 +3,7 @@ import random
 import ./grid { Junction, Lot }
 import ./marks { Marks }
 import ./places { Place }
-import ./supposition { solve_by_supposing }
+import ./supposition_search { solve_by_supposing }
 import ./town { Dials, Town, Wire }
 
 pub fn at(name: Str) -> Junction {

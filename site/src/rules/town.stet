@@ -10,6 +10,9 @@ pub data Wire { from: Junction, to: Junction, gap: Gap }
 
 pub fn Wire.reversed(self) -> Wire { Wire { from: @to, to: @from, gap: @gap } }
 
+// Whether it's the same wire, either way round.
+pub fn Wire.coincides_with(self, other: Wire) -> Bool { self == other or self == other.reversed() }
+
 pub fn Wire.name(self) -> Text { "{@from.name()}–{@to.name()}" }
 
 pub fn Wire.touches(self, junction: Junction) -> Bool { @from == junction or @to == junction }

@@ -30,6 +30,13 @@ test "turning every dial alike moves the known generator, so it isn't an answer"
   expect not pair_of_blocks().is_solved_by(dials_of("1 5 6 / 11 8 4"))
 }
 
+test "a wire coincides with itself either way round, and with no other" {
+  wires = pair_of_blocks().wires
+  for wire in wires + wires.map(it => it.reversed()) {
+    expect wires.count(it => it.coincides_with(wire)) == 1
+  }
+}
+
 test "the wires at a junction all run toward it" {
   expect pair_of_blocks().wires_into(at("B1")).map(wire => wire.name())
     == ["A1–B1", "B2–B1", "C1–B1"]

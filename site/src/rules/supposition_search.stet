@@ -1,5 +1,5 @@
-// Searches for suppositions. It misses none, so a town that can be finished by them in one order
-// can be finished in whatever order a player takes them.
+// Searches for the suppositions that hints give. It misses none, so a town that can be finished by
+// them in one order can be finished in whatever order a player takes them.
 import ./deduction { DeadEnd, Deduction, most_steps }
 import ./marks { Marks }
 import ./sketch { Cells, Entry, Sketch, cells_of }
