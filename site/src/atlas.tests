@@ -4,7 +4,7 @@ import test_tabs { BrowserTab, css, open_tab }
 import ./rules/marks { Marks }
 import ./rules/notebook { Notebook, Sheet }
 import ./rules/samples { at, town_named }
-import ./steps { dial, light, readings, set_dials, start_over, touch, wire }
+import ./steps { button_of, dial, light, press_all, readings, set_dials, start_over, touch, wire }
 
 with test_tabs
 
@@ -186,8 +186,8 @@ fn act(action: Action, tab: BrowserTab, slug: Str) {
 }
 
 fn press_on_b2(tab: BrowserTab, keys: Str) {
-  tab.press_in(css("{dial("B2")} [role=button]"), "enter")
-  for key in keys.words() { tab.press(key) }
+  tab.press_in(button_of(dial("B2")), "enter")
+  press_all(tab, keys)
 }
 
 // What should be listed is read off the player's own tab: a town has marks if it can be started

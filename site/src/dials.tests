@@ -1,4 +1,4 @@
-import test_tabs { css, open_blank_tab, open_tab }
+import test_tabs { css, open_tab }
 import ./rules/samples { town_named }
 import ./steps {
   block, dial, first_answer, has_class, open_in_window, readings, set_dials, start_over, touch,
@@ -87,9 +87,7 @@ test "starting over can be undone, and undoing redone" {
 }
 
 test "numerals and maybes sit where a clock has them, and answer to a finger" {
-  tab = open_blank_tab()
-  tab.add_touch_screen()
-  tab.visit("/")
+  tab = open_in_window("1", 1280, 800, has_touch: true)
   for target in ["Generator B1, not set", "Maybe", "Position 3"] { tab.tap(target) }
   expect tab.attribute(css("{dial("B1")} .maybe"), "cx") == "18"
   (twelve, three) = (tab.bounding_box("Position 12"), tab.bounding_box("Position 3"))

@@ -1,11 +1,11 @@
 import test_tabs { BrowserTab, css, open_tab }
-import ./steps { dial, readings, touch }
+import ./steps { button_of, dial, readings, touch }
 
 with test_tabs
 
 // Moves the pointer to a point that's measured from a dial's center, in that dial's radii.
 fn point(tab: BrowserTab, name: Str, right: F64, down: F64) {
-  grip = css("{dial(name)} [role=button]")
+  grip = button_of(dial(name))
   radius = tab.bounding_box(grip).width / 2.0
   tab.point_at(grip, radius * (1.0 + right), radius * (1.0 + down))
 }

@@ -1,7 +1,7 @@
 // The focus and the selection are moved about at random, in every way that a player has.
 import random
 import test_tabs { BrowserTab, css, open_tab }
-import ./steps { block, dial, readings, touch, wire }
+import ./steps { block, button_of, dial, readings, touch, wire }
 
 with test_tabs
 
@@ -13,9 +13,9 @@ const keys: List<Text> = [
 
 type Action = key | hint_key | hint_button | click_dial | focus_dial | click_block | click_meter
 
-fn grip(name: Str) -> Text { css("{dial(name)} [role=button]") }
-
-fn focused_dial(tab: BrowserTab) -> Size? { names.find_where(name => tab.is_focused(grip(name))) }
+fn focused_dial(tab: BrowserTab) -> Size? {
+  names.find_where(name => tab.is_focused(button_of(dial(name))))
+}
 
 fn open_dial(tab: BrowserTab) -> Size? {
   heading = tab.texts(css(".bench h2"))
@@ -36,7 +36,7 @@ fn act(action: Action, tab: BrowserTab, edit rng: random.Rng) {
       expect tab.is_focused("Hint")
     }
     :click_dial => touch(tab, dial(name))
-    :focus_dial => tab.focus(grip(name))
+    :focus_dial => tab.focus(button_of(dial(name)))
     :click_block => touch(tab, block("B1–C2"))
     :click_meter => touch(tab, wire("B1–C1"))
   }

@@ -1,6 +1,7 @@
-import test_tabs { BrowserTab, css, open_blank_tab, open_tab }
+import test_tabs { BrowserTab, css, open_tab }
 import ./steps {
-  block, dial, first_answer, has_class, hint_text, light, readings, set_dials, touch, wire,
+  block, dial, first_answer, has_class, hint_text, is_at_the_stall, light, open_in_window, readings,
+  set_dials, touch, wire,
 }
 
 with test_tabs
@@ -72,7 +73,7 @@ test "the reason is the block's own loop, though the one across the meter would 
 test "Hint here never supposes, and leaves Hint's supposition on show" {
   set_time_limit(120s)
   tab = open_tab("/?town=hard-lesson")
-  while readings(tab) != "12 11 6 . 5 6 . . 1 8 . ." {
+  while not is_at_the_stall(tab) {
     tab.press("h")
     tab.press_in("Pencil it in", "enter")
   }
@@ -202,10 +203,7 @@ test "the message doesn't follow the player back to another town" {
 }
 
 test "on a touch phone, the button covers no words, and the message moves no row" {
-  tab = open_blank_tab()
-  tab.add_touch_screen()
-  tab.resize(360, 700)
-  tab.visit("/?town=12")
+  tab = open_in_window("12", 360, 700, has_touch: true)
   touch(tab, block("A1–B2"))
   expect not tab.bounding_box("Hint here").overlaps(tab.bounding_box(css(".bench hgroup p")))
   drop_to_rows = tab.bounding_box(css(".legs")).y - tab.bounding_box(css(".bench")).y

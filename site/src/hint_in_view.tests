@@ -1,7 +1,7 @@
 // A hint is brought into the window when it's asked for.
 import test_tabs { BoundingBox, BrowserTab, becomes_true, css }
 import ./steps {
-  block, crossed_stall, dial, hint_text, open_in_window, seen_hint, set_dials, touch, wire,
+  block, dial, hint_text, open_in_window, press_all, seen_hint, set_the_stall, touch, wire,
 }
 
 with test_tabs
@@ -47,7 +47,7 @@ test "the second half of a double press doesn't mark what the scroll has put und
 
 test "with the focus on a supposition's steps, Down and Up scroll the page, and move to no dial" {
   tab = open_in_window("hard-lesson", 320, 180)
-  set_dials(tab, crossed_stall)
+  set_the_stall(tab)
   tab.click("Hint")
   tab.focus("What would follow")
   for (key, way) in [("down", 1.0), ("up", -1.0)] {
@@ -88,7 +88,7 @@ test "however it's asked for, all of a hint is in the window, or its start, with
   stage = Stage.all[each(0..3)]
   tab = open_in_window("hard-lesson", width, height)
   if stage == :one_arrow { touch(tab, wire("A1–A2")) }
-  if stage == :stall { set_dials(tab, crossed_stall) }
+  if stage == :stall { set_the_stall(tab) }
   for way in Way.all {
     if stage == :stall and way is :hint_here_button | :hint_here_key { continue }
     for scroll in [-2000.0, 300.0, 2000.0] {
@@ -108,9 +108,7 @@ test "however it's asked for, all of a hint is in the window, or its start, with
       }
 
       // This closes the hint. Without it, the next press is for one that's on show already.
-      if scroll > 0.0 {
-        for key in ["s", "ctrl+z", "ctrl+shift+z", "ctrl+z"] { tab.press(key) }
-      }
+      if scroll > 0.0 { press_all(tab, "s ctrl+z ctrl+shift+z ctrl+z") }
     }
   }
 }

@@ -1,6 +1,7 @@
 import test_tabs { BrowserTab, css, open_tab }
 import ./steps {
-  block, crossed_stall, dial, has_class, hint_text, readings, set_dials, touch, wire,
+  block, dial, has_class, hint_text, is_at_the_stall, pencil_in_hints, readings, set_dials,
+  set_the_stall, touch, wire,
 }
 
 with test_tabs
@@ -49,11 +50,7 @@ test "a hint stays while the player looks around, and goes when the marks change
 
 test "hints alone light the first town" {
   tab = open_tab("/")
-  for _ in 0..10 {
-    tab.click("Hint")
-    tab.click("Pencil it in")
-  }
-
+  pencil_in_hints(tab, 10)
   expect readings(tab) == "12 1 5 9 4 12" and tab.is_disabled("Hint")
 }
 
@@ -67,11 +64,7 @@ test "with no turn beside it, a town opens at its known generator, and a hint co
 test "a hint says where its steps start, since the loop tool may start elsewhere" {
   tab = open_tab("/?town=4")
   set_dials(tab, "C1=12")
-  for _ in 0..5 {
-    tab.click("Hint")
-    tab.click("Pencil it in")
-  }
-
+  pencil_in_hints(tab, 5)
   tab.click("Hint")
   expect tab.texts(css(".legs li"))[0].starts_with("C1 → C2")
   expect hint_text(tab)
@@ -93,9 +86,8 @@ test "in Crossed Wires, one supposition is told and traced, and plain hints do t
   set_time_limit(120s)
   tab = open_tab("/?town=hard-lesson")
   pencil_in_until_a_supposition(tab)
-  stall = "12 11 6 . 5 6 . . 1 8 . ."
-  expect readings(tab) == stall and tab.count(css(".wire.pointed")) == 8
-  expect tab.texts(css(".hint p, .hint li")) == [
+  expect is_at_the_stall(tab) and tab.count(css(".wire.pointed")) == 8
+  expect hint_text(tab).lines() == [
     "C2 leads C1. Suppose C1 led.",
     "C2 would be at 4. It's 2 steps behind C1's 6.",
     "C3 would lead C2. Otherwise C3 would be at 2. That's 6 from B3's 8, but their meter reads 2.",
@@ -112,7 +104,7 @@ test "in Crossed Wires, one supposition is told and traced, and plain hints do t
 
   expect tab.attribute(css(".breakdown"), "data-at") == "C1–D2"
   tab.press_in("Pencil it in", "enter")
-  expect readings(tab) == stall and tab.count(css(".wire.pointed")) == 9
+  expect is_at_the_stall(tab) and tab.count(css(".wire.pointed")) == 9
   expect tab.is_visible("Meter C1–C2 reads 2, C2 leads") and tab.count(css(".trail")) == 0
   while tab.is_enabled("Hint") {
     tab.press("h")
@@ -127,7 +119,7 @@ test "a supposition counts as one hint, stays as a trial opens, and fits a phone
   set_time_limit(120s)
   tab = open_tab("/?town=hard-lesson")
   tab.resize(360, 700)
-  set_dials(tab, crossed_stall)
+  set_the_stall(tab)
   tab.click("Hint")
   tab.click("Suppose")
   expect tab.count(css(".sequel")) == 1 and not tab.overflows_horizontally(css("html"))

@@ -1,12 +1,11 @@
 import test_tabs { BrowserTab, css, open_tab }
 import ./rules/samples { town_named }
-import ./steps { block, dial, first_answer, hint_text, meter_label, readings, set_dials, touch }
+import ./steps {
+  block, button_of, dial, first_answer, hint_text, meter_label, press_all, readings, set_dials,
+  touch,
+}
 
 with test_tabs
-
-fn press_all(tab: BrowserTab, keys: Str) {
-  for key in keys.words() { tab.press(key) }
-}
 
 test "a town is solved from the keyboard, whose cursor stops at the edges" {
   tab = open_tab("/")
@@ -68,7 +67,7 @@ const point_a1_b1_then_go_to_c2 = "right shift+left shift+left down right"
 test "the focus goes with a hint to the dial that it selects" {
   tab = open_tab("/")
   press_all(tab, "{point_a1_b1_then_go_to_c2} h")
-  expect tab.texts(css(".hint p")) == ["B1 is at 1. It's 1 step ahead of A1's 12."]
+  expect hint_text(tab) == "B1 is at 1. It's 1 step ahead of A1's 12."
   expect tab.is_focused("Generator B1, not set")
   tab.press("1")
   expect readings(tab) == "12 1 . . . ."
@@ -127,7 +126,7 @@ test "the rules list Shift+H" {
 // The dials and meters of the map, by name, with what a screen reader says of each.
 fn labels(tab: BrowserTab) -> List<(Text, Text)> {
   town = town_named("1")
-  town.junctions().map(it => (it.name(), tab.name_of(css("{dial(it.name())} [role=button]"))))
+  town.junctions().map(it => (it.name(), tab.name_of(button_of(dial(it.name())))))
     + town.wires.map(it => (it.name(), meter_label(tab, it.name())))
 }
 

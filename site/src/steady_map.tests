@@ -1,9 +1,10 @@
 // The map stays where it is while a meter is pressed, since a meter may need two presses.
 import random
 import test_tabs { BoundingBox, BrowserTab, css, wait }
+import ./rules/samples { crossed_answer }
 import ./steps {
-  block, crossed_stall, dial, hint_text, meter_label, open_in_window, set_dials, set_dials_like,
-  start_over, touch, wire,
+  block, button_of, dial, hint_text, meter_label, open_in_window, pencil_in_hints, set_dials,
+  set_dials_like, set_the_stall, start_over, touch, wire,
 }
 
 with test_tabs
@@ -20,15 +21,11 @@ test "two clicks at one spot mark a supposition's conclusion, quickly or slowly"
   set_time_limit(120s)
   (width, height) = each((1366, 650), (1920, 950))
   tab = open_in_window("hard-borough-8", width, height)
-  for _ in 0..19 {
-    tab.click("Hint")
-    tab.click("Pencil it in")
-  }
-
+  pencil_in_hints(tab, 19)
   tab.click("Hint")
   expect hint_text(tab).starts_with("A3 leads B3. Suppose B3 led.")
   before = tab.bounding_box(map)
-  target = css("{wire("A3–B3")} [role=button]")
+  target = button_of(wire("A3–B3"))
   if each(true, false) {
     tab.double_click(target)
   } else {
@@ -46,7 +43,7 @@ test "on a phone held sideways, the tap that closes a plain hint leaves the map 
   tab = open_in_window("12", 844, 390, has_touch: true)
   tab.tap("Hint")
   expect hint_text(tab).starts_with("F3 leads E3.")
-  target = css("{wire("E3–F3")} [role=button]")
+  target = button_of(wire("E3–F3"))
   tab.hover(target)
   before = tab.bounding_box(map)
   tab.tap(target)
@@ -56,7 +53,7 @@ test "on a phone held sideways, the tap that closes a plain hint leaves the map 
 test "the map gets its room back once a hint is pencilled in, or in the next town" {
   tab = open_in_window("hard-lesson", 1366, 650)
   (full, other) = (tab.bounding_box(map), open_in_window("1", 1366, 650).bounding_box(map))
-  set_dials(tab, crossed_stall)
+  set_the_stall(tab)
   tab.click("Hint")
   touch(tab, wire("C2–D2"))
   expect tab.bounding_box(map).height < full.height
@@ -73,7 +70,7 @@ test "a closed hint's room is kept through other moves, except while the lights 
   set_time_limit(120s)
   tab = open_in_window("hard-lesson", 1366, 650)
   full = tab.bounding_box(map)
-  set_dials(tab, crossed_stall)
+  set_the_stall(tab)
   tab.click("Hint")
   smaller = tab.bounding_box(map)
   expect smaller.height < full.height
@@ -86,7 +83,7 @@ test "a closed hint's room is kept through other moves, except while the lights 
   start_over(tab)
   expect tab.bounding_box(map) == smaller
   tab.click("Undo")
-  set_dials_like(tab, "12 11 6 9 / 5 6 8 1 / 1 8 10 2")
+  set_dials_like(tab, crossed_answer)
   expect tab.is_visible("Next town") and tab.bounding_box(map) == full
   tab.click("Undo")
   expect tab.bounding_box(map) == smaller
@@ -94,10 +91,10 @@ test "a closed hint's room is kept through other moves, except while the lights 
 
 test "nothing moves as a tried supposition starts and stops calling a mark off" {
   tab = open_in_window("hard-lesson", each(844, 360), 600)
-  set_dials(tab, crossed_stall)
+  set_the_stall(tab)
   for _ in 0..2 { touch(tab, wire("C1–C2")) }
   for button in ["Hint", "Suppose", "C2 to C1: +2"] { tab.click(button) }
-  tab.hover(css("{wire("C1–C2")} [role=button]"))
+  tab.hover(button_of(wire("C1–C2")))
   before = layout(tab)
   for is_off in [false, true, false] {
     click_again(tab)
@@ -132,13 +129,13 @@ test "whatever is on show, and in whatever window, pressing a meter moves nothin
   (width, height) = each((1366, 650), (1024, 690), (844, 390), (700, 800), (440, 700), (280, 650))
   var rng = random.new(width)
   tab = open_in_window("hard-lesson", width, height)
-  set_dials(tab, crossed_stall)
+  set_the_stall(tab)
   actions: List<Action> = [:hint, :hint, :suppose] + Action.all
   for _ in 0..20 {
     for _ in 0..3 { act(actions[rng.below(actions.size)], tab, edit rng) }
     name = ["C1–C2", "C1–C2", "B2–C2", "C2–D2"][rng.below(4)]
     tab.scroll_by(map, 0.0, 2000.0)
-    tab.hover(css("{wire(name)} [role=button]"))
+    tab.hover(button_of(wire(name)))
     before = layout(tab)
 
     // Three presses take a meter all the way round.

@@ -5,7 +5,7 @@ import ./guide/reader { Reader }
 import ./rules/marks { Marks }
 import ./rules/samples { town_named }
 import ./rules/town { Dials, Town }
-import ./steps { dial, readings, seen_hint, start_over }
+import ./steps { button_of, dial, hint_text, readings, seen_hint, start_over }
 
 with test_tabs
 
@@ -64,7 +64,7 @@ fn act(action: Action, tab: BrowserTab, who: Int, edit model: Model, edit rng: r
     :turn_dial => {
       // With only these hours no town is lit, and a key often takes a dial back.
       (junction, hour) = (town.junctions()[rng.below(4)], 1 + rng.below(3))
-      tab.press_in(css("{dial(junction.name())} [role=button]"), "enter")
+      tab.press_in(button_of(dial(junction.name())), "enter")
       tab.press("{hour}")
       var turned = copy dials
       if dials.get(junction) == hour {
@@ -135,9 +135,9 @@ fn compare(tab: BrowserTab, expected: ModelTab, model: Model) {
   expect tab.is_disabled("Undo") == expected.past.is_empty()
   expect tab.is_disabled("Redo") == expected.future.is_empty()
   expect tab.count(css(seen_hint)) == Int(expected.has_hint)
-  for words in tab.texts(css(".hint p")) {
+  if expected.has_hint {
     reader = Reader { town, marks: Marks { dials } }
-    expect reader.accept(words.replace("One of your marks is off. ", "")) is not none
+    expect reader.accept(hint_text(tab).replace("One of your marks is off. ", "")) is not none
   }
 }
 

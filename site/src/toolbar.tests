@@ -1,5 +1,5 @@
 import test_tabs { BoundingBox, BrowserTab, open_tab, wait }
-import ./steps { open_in_window, readings, set_dials }
+import ./steps { open_in_window, press_all, readings, set_dials }
 
 with test_tabs
 
@@ -18,7 +18,7 @@ test "Start over asks first, and only Clear them clears the marks, which Undo br
   expect marked.starts_with("3 4 ")
   tab.click("Start over")
   expect tab.is_visible(question) and tab.is_focused("Cancel")
-  for key in ["7", "enter"] { tab.press(key) }
+  press_all(tab, "7 enter")
   expect not tab.is_visible(question)
   tab.reload()
   expect readings(tab) == marked

@@ -1,7 +1,8 @@
 import test_tabs { BrowserTab, css, open_tab }
 import ./rules/samples { town_named }
 import ./steps {
-  block, dial, first_answer, readings, seen_hint, set_dials, start_over, touch, wire,
+  block, button_of, dial, first_answer, hint_button, hint_text, press_all, readings, seen_hint,
+  set_dials, start_over, touch, wire,
 }
 
 with test_tabs
@@ -13,7 +14,7 @@ fn supposed(tab: BrowserTab) -> List<Text> {
   var found = List<Text>()
   town = town_named("1")
   for part in town.junctions().map(it => dial(it.name())) + town.wires.map(it => wire(it.name())) {
-    label = tab.attribute(css("{part} [role=button]"), "aria-label") else ""
+    label = tab.attribute(button_of(part), "aria-label") else ""
     expect label.contains("supposed") == (tab.count(css("{part}.supposed, {part} .supposed")) > 0)
     if label.contains("supposed") { found.push(label) }
   }
@@ -101,7 +102,8 @@ test "a hint treats a supposed mark like any other, and still counts after Drop"
     it.click("Hint")
   }
 
-  expect tab.count(css(seen_hint)) == 1 and tab.texts(css(seen_hint)) == plain.texts(css(seen_hint))
+  expect tab.count(css(seen_hint)) == 1
+  expect hint_text(tab) == hint_text(plain) and hint_button(tab) == hint_button(plain)
   tab.click("Drop")
   set_dials(tab, first_answer)
   expect tab.is_visible("All 6 generators are in step. You've had 1 hint in this town.")
@@ -109,7 +111,7 @@ test "a hint treats a supposed mark like any other, and still counts after Drop"
 
 test "S, K and D leave the focus on its dial, and S doesn't begin an open trial again" {
   tab = open_tab("/")
-  for key in "right s 1 k s 2 s right 5 d".words() { tab.press(key) }
+  press_all(tab, "right s 1 k s 2 s right 5 d")
   expect readings(tab) == "12 1 . . . ." and tab.is_focused("Generator C1, not set")
 }
 
@@ -123,7 +125,7 @@ test "the focus goes from a trial's button to the one that takes its place" {
 
 test "only the maybes that are new are supposed, and a dial that's changed back isn't" {
   tab = open_tab("/")
-  for key in "right 1 right m 3 s 5 m left 2 1".words() { tab.press(key) }
+  press_all(tab, "right 1 right m 3 s 5 m left 2 1")
   expect readings(tab) == "12 1 3·5 . . ."
   expect supposed(tab) == ["Generator C1, not set, supposed maybe 5"]
   expect tab.texts(css(".maybes .supposed")) == ["5"] and tab.count(css(".maybe.supposed")) == 1
@@ -131,7 +133,7 @@ test "only the maybes that are new are supposed, and a dial that's changed back 
 
 test "the workbench shows what's supposed, including a meter that a supposed dial points" {
   tab = open_tab("/")
-  for key in "right 1 s right 5".words() { tab.press(key) }
+  press_all(tab, "right 1 s right 5")
   expect supposed(tab)
     == ["Generator C1, set to 5, supposed", "Meter B1–C1 reads 4, C1 leads, supposed"]
   on_bench = css(".bench .supposed[aria-description=supposed]")

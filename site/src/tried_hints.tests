@@ -1,12 +1,12 @@
 // What becomes of a hint while it's tried out in a trial.
 import test_tabs { BrowserTab, css, open_tab }
-import ./steps { crossed_stall, dial, hint_text, meter_label, set_dials, touch, wire }
+import ./steps { dial, hint_button, hint_text, meter_label, set_dials, set_the_stall, touch, wire }
 
 with test_tabs
 
 fn hint_at_the_stall() -> BrowserTab {
   tab = open_tab("/?town=hard-lesson")
-  set_dials(tab, crossed_stall)
+  set_the_stall(tab)
   tab.click("Hint")
   expect hint_text(tab).starts_with("C2 leads C1. Suppose C1 led.")
   tab
@@ -14,7 +14,8 @@ fn hint_at_the_stall() -> BrowserTab {
 
 // The hint's words and its button, and then its tags on the map.
 fn on_show(tab: BrowserTab) -> List<Text> {
-  tab.texts(css(".hint p, .hint li, .hint button")) + tab.texts(css(".step"))
+  words = "{hint_text(tab)}\n{hint_button(tab)}".trim()
+  words.lines().map(line => "{line}") + tab.texts(css(".step"))
 }
 
 test "a supposition stays as it's tried, through Undo, Redo and Drop, and counts once" {
@@ -94,15 +95,15 @@ test "a supposition that began as a correction says so only while the mark is st
 
 test "a supposition that's first given in a trial corrects a supposed arrow, until Drop" {
   tab = open_tab("/?town=hard-lesson")
-  set_dials(tab, crossed_stall)
+  set_the_stall(tab)
   tab.click("Suppose")
   for _ in 0..2 { touch(tab, wire("C1–C2")) }
   tab.click("Hint")
   expect on_show(tab)[0] == "One of your marks is off. C2 leads C1. Suppose C1 led."
-  expect tab.texts(css(".hint button")) == ["Correct it"]
+  expect hint_button(tab) == "Correct it"
   tab.click("Drop")
   expect on_show(tab)[0] == "C2 leads C1. Suppose C1 led."
-  expect tab.texts(css(".hint button")) == ["Pencil it in"]
+  expect hint_button(tab) == "Pencil it in"
 }
 
 test "a move in another tab closes a supposition that's being tried, and leaves the trial open" {
