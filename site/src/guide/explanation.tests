@@ -1,14 +1,12 @@
 import ../rules/block_hints { block_hint }
 import ../rules/hints { next_hint }
-import ../rules/moves { pencil_in }
 import ../rules/places { Place, Scale }
 import ../rules/solver { solve }
 import ../rules/supposition_search { next_deductions }
 import ../rules/walk { outcome }
 import ../rules/samples {
-  crossed_wires, dials_of, pair_of_blocks, scribbles, town_named, wire_between,
+  crossed_wires, dials_of, follow_hints, pair_of_blocks, scribbles, town_named, wire_between,
 }
-import ../rules/work { Work }
 import ./reader { Argument, Reader }
 
 test "a conflict with a neighbor's dial gives the position and both gaps" {
@@ -41,15 +39,11 @@ test "a block with no number names the dial that its loop has to come back to" {
 
 test "in random towns, every hint can be explained, and following it turns nothing red" {
   town = Place.random(Scale.all[each(0..4)], each(0..5)).town()
-  var work = Work.start(town)
-  while next_hint(town, work.marks) is some(hint) {
-    expect not reason(hint, town).is_empty()
-    pencil_in(hint.deduction).make(town, edit work)
-    expect not town.wires.any(wire => work.marks.is_faulty(wire))
-    expect not town.blocks.any(block => outcome(block, town, work.marks).is_wrong())
+  for it in follow_hints(town, Marks.start(town), by_moves: true) {
+    expect not reason(it.hint, town).is_empty()
+    expect not town.wires.any(wire => it.after.is_faulty(wire))
+    expect not town.blocks.any(block => outcome(block, town, it.after).is_wrong())
   }
-
-  expect town.is_solved_by(work.marks.dials)
 }
 
 test "the reader refuses a figure that isn't the map's, and a conflict that isn't one" {
@@ -77,20 +71,12 @@ test "every hint's words are true to the map and make their case, whatever was m
   var seen = Set<Argument>()
   for seed in 0..80 {
     town = Place.random(Scale.all[seed % 4], seed).town()
-    var work = if seed < 20 {
-      Work.start(town)
-    } else {
-      Work { marks: scribbles(town, seed, mistakes: seed % 7) }
-    }
-
-    while next_hint(town, work.marks) is some(hint) {
-      words = "{conclusion(hint.deduction)} {reason(hint, town)}"
-      reader = Reader { town, marks: work.marks }
+    marks = if seed < 20 { Marks.start(town) } else { scribbles(town, seed, mistakes: seed % 7) }
+    for it in follow_hints(town, marks, by_moves: true) {
+      words = "{conclusion(it.hint.deduction)} {reason(it.hint, town)}"
+      reader = Reader { town, marks: it.before }
       seen.add(reader.accept(words) else panic("with seed {seed}: {words}"))
-      pencil_in(hint.deduction).make(town, edit work)
     }
-
-    expect town.is_solved_by(work.marks.dials)
   }
 
   expect seen == Set.of([
@@ -158,13 +144,9 @@ fn hard_town(seed: Int) -> Town {
 test "every hint's words make their case, whatever was marked on a hard town" {
   seed = each(0..45)
   town = hard_town(seed)
-  var marks = scribbles(town, seed, mistakes: seed % 11)
-  while next_hint(town, marks) is some(hint) {
-    _ = arguments_in(hint, town, marks)
-    hint.deduction.write_on(edit marks)
+  for it in follow_hints(town, scribbles(town, seed, mistakes: seed % 11)) {
+    _ = arguments_in(it.hint, town, it.before)
   }
-
-  expect town.is_solved_by(marks.dials)
 }
 
 test "the words make their case for suppositions of every length, and every kind of step" {

@@ -1,7 +1,7 @@
 import ./deduction { Conflict }
 import ./hints { next_hint }
 import ./samples {
-  at, crossed_wires, dials_of, pair_of_blocks, scribbles, town_named, wire_between,
+  at, crossed_wires, dials_of, follow_hints, pair_of_blocks, scribbles, town_named, wire_between,
 }
 import ./solver { solve }
 import ./town { Wire }
@@ -115,11 +115,9 @@ test "a block's hint is the first clockwise that a slow search finds, by its own
 test "a block's hint builds on all the work that Hint does, whatever was marked" {
   seed = each(0..24)
   town = sample_town(seed)
-  var marks = scribbles(town, seed, mistakes: seed % 3)
-  while next_hint(town, marks) is some(hint) {
-    retraced = retraced_marks(town, marks)
-    expect hint.basis.dials.all((junction, position) => retraced.dials.get(junction) == position)
-    expect hint.basis.arrows.keys().all(arrow => retraced.shown_step(arrow) == arrow.gap)
-    hint.deduction.write_on(edit marks)
+  for it in follow_hints(town, scribbles(town, seed, mistakes: seed % 3)) {
+    (basis, retraced) = (it.hint.basis, retraced_marks(town, it.before))
+    expect basis.dials.all((junction, position) => retraced.dials.get(junction) == position)
+    expect basis.arrows.keys().all(arrow => retraced.shown_step(arrow) == arrow.gap)
   }
 }

@@ -1,23 +1,13 @@
-import ./deduction { Deduction, totals_with }
-import ./hints { next_hint }
+import ./deduction { totals_with }
 import ./marks { Marks }
-import ./samples { scribbles, town_named }
+import ./samples { follow_hints, scribbles, town_named }
 import ./solver { deductions, solve }
 
 // How many of the hints that light the town use a supposition.
-fn suppositions_to_light(town: Town, take marks: Marks) -> Int {
-  var count = 0
-  while next_hint(town, marks) is some(hint) {
-    if hint.deduction is :lead(_, _, :supposing(_, _)) {
-      expect deductions(town, hint.basis).is_empty()
-      count += 1
-    }
-
-    hint.deduction.write_on(edit marks)
-  }
-
-  expect town.is_solved_by(marks.dials)
-  count
+fn suppositions_to_light(town: Town, marks: Marks) -> Int {
+  suppositions = follow_hints(town, marks).filter(it => it.hint.is_supposition())
+  expect suppositions.all(it => deductions(town, it.hint.basis).is_empty())
+  suppositions.size
 }
 
 // Plain steps with every block as a shown loop, and no sketch.

@@ -1,6 +1,7 @@
 import ./solver { solve }
 import ./samples {
-  crossed_answer, crossed_stall, crossed_wires, dials_of, pair_answer, pair_of_blocks, wire_between,
+  crossed_answer, crossed_stall, crossed_wires, dials_of, follow_hints, pair_answer, pair_of_blocks,
+  wire_between,
 }
 
 test "the first hint comes from the block that shows a turn" {
@@ -39,13 +40,10 @@ test "a solved town has no hint left" {
 
 test "hints light Crossed Wires with one supposition, which comes when plain steps stall" {
   town = crossed_wires()
-  var marks = Marks.start(town), stalls = List<Dials>()
-  while next_hint(town, marks) is some(hint) {
-    if hint.is_supposition() { stalls.push(marks.dials) }
-    hint.deduction.write_on(edit marks)
-  }
-
-  expect stalls == [dials_of(crossed_stall)] and marks.dials == dials_of(crossed_answer)
+  followed = follow_hints(town, Marks.start(town))
+  stalls = followed.filter(it => it.hint.is_supposition()).map(it => it.before.dials)
+  expect stalls == [dials_of(crossed_stall)]
+  expect followed.last()?.after.dials == dials_of(crossed_answer)
 }
 
 test "a hint goes on from whichever supposition the player has made" {

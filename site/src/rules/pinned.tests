@@ -58,6 +58,14 @@ test "each town of the tour is the one that players have saved" {
   expect Stop.all.map(stop => fingerprint(["{Int(stop) + 1}"])) == pinned
 }
 
+// A picture doesn't show this order, which can decide the hint that comes first.
+test "each town of the tour lists its wires in the same order" {
+  first_meters =
+    Stop.all.map(stop => Place.tour(stop).town().wires[..7].map(wire => "{wire.gap}").join(""))
+  expect first_meters.join(" ")
+    == "1353454 4125232 4433332 5331243 2455343 5125432 5511243 2154442 5355432 4552452 2343441 4341243"
+}
+
 test "random towns of each size are the ones that players have shared" {
   (scale, pinned) = each(
     ("village", "0397e52207df"),

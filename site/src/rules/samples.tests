@@ -1,10 +1,13 @@
 // Towns and marks for the other tests to share. The small ones were worked out by hand.
 import random
 import ./grid { Junction, Lot }
+import ./hints { Hint, next_hint }
 import ./marks { Marks }
+import ./moves { pencil_in }
 import ./places { Place }
 import ./supposition_search { solve_by_supposing }
 import ./town { Dials, Town, Wire }
+import ./work { Work }
 
 pub fn at(name: Str) -> Junction {
   Junction { column: Int(name[0]) - 65, row: Int(name[1]) - 49 }
@@ -77,4 +80,26 @@ pub fn scribbles(town: Town, seed: Int, mistakes: Int = 0) -> Marks {
   for junction in rng.sample(junctions, mistakes) { marks.dials[junction] = rng.below(12) }
   for wire in rng.sample(town.wires, mistakes) { marks.draw_arrow(wire, -wire.step_in(answer)) }
   marks
+}
+
+// A hint, with the marks that it was given for and the marks that it left.
+pub data Followed { hint: Hint, before: Marks, after: Marks }
+
+// Follows hints until there's none left, and expects them to light the town. `by_moves` pencils
+// each in as the page does. Otherwise lighting the town clears no arrow, so hints go on to those.
+pub fn follow_hints(town: Town, marks: Marks, by_moves: Bool = false) -> List<Followed> {
+  var work = Work { marks }, followed = List<Followed>()
+  while next_hint(town, work.marks) is some(hint) {
+    before = copy work.marks
+    if by_moves {
+      pencil_in(hint.deduction).make(town, edit work)
+    } else {
+      hint.deduction.write_on(edit work.marks)
+    }
+
+    followed.push(Followed { hint, before, after: work.marks })
+  }
+
+  expect town.is_solved_by(work.marks.dials)
+  followed
 }
