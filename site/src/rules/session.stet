@@ -142,6 +142,8 @@ pub fn Session.step_history(edit self, step: HistoryStep) -> NeedsSaving {
 
 fn Session.change_to(edit self, take board: Board, cause: Cause) {
   require board.town == @board.town  // The history has no other town's boards.
+
+  // Any hint may outlast these two moves, so they have to leave its marks alone.
   proved require if cause is :move(:suppose | :keep) {
     identical(board.work.marks, @board.work.marks)
   }
