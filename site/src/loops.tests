@@ -45,6 +45,7 @@ test "when every meter matches, the block that turns the wrong way is pointed ou
 
 fn verdict(tab: BrowserTab) -> Text { tab.texts(css(".verdict")).join("") }
 
+// This is the example in README.md.
 test "the first town is solved loop by loop" {
   tab = open_tab("/")
   expect tab.is_visible("Block A1–B2") and tab.is_visible("1 turn forward, so its steps total +12.")
